@@ -1,0 +1,51 @@
+// The three bells, and the two things that a player may set on each.
+
+// Each bell is the same shape at another size, so its parts are measured in its own `unit`, which
+// is in centimeters. `reach` is the length, in units, of a plain pendulum that keeps its time.
+pub table Bell | title: Str | unit: Int | reach: Int {
+  treble       | "Treble"   | 4         | 21
+  middle       | "Middle"   | 5         | 19
+  tenor        | "Tenor"    | 6         | 20
+}
+
+// A clapper is hinged this many units below its bell's axle.
+pub const hinge_depth = 4
+
+pub const highest = 170
+pub const height_step = 10
+pub const last_notch = 13
+
+// The degrees through which a bell is raised. At 0 it hangs mouth down, and stays still.
+pub type Height = Int where 0 <= it <= highest and it % height_step == 0
+
+// Each notch makes a clapper one unit longer.
+pub type Notch = Int where 1 <= it <= last_notch
+
+pub data Setting { height: Height, notch: Notch }
+
+// How all three bells are set.
+pub data Plan { treble: Setting, middle: Setting, tenor: Setting }
+
+pub fn clapper_units(notch: Notch) -> Int { 8 + notch }
+
+pub fn Bell.clapper_cm(self, notch: Notch) -> Int { clapper_units(notch) * @unit }
+
+pub fn Plan.of(self, bell: Bell) -> Setting {
+  match bell {
+    :treble => @treble
+    :middle => @middle
+    :tenor => @tenor
+  }
+}
+
+pub fn Plan.set(edit self, bell: Bell, setting: Setting) {
+  claim every other: Bell {
+    @of(other) == if other == bell { setting } else { (old self).of(other) }
+  }
+
+  match bell {
+    :treble => @treble = setting
+    :middle => @middle = setting
+    :tenor => @tenor = setting
+  }
+}
