@@ -1,0 +1,44 @@
+// How far a peal has been played.
+import ./peal { Peal }
+import ./strokes { Stroke }
+
+pub type Ringing {
+  pub readonly peal: Frozen<Peal>,
+  // The milliseconds that have been played.
+  pub readonly elapsed: Size = 0,
+  heard_count: Size = 0,
+}
+  claim @elapsed <= @peal.length and @heard_count <= @peal.strokes.size
+  // A stroke has been heard if, and only if, its moment has passed.
+  claim every i, stroke in @peal.strokes { (i < @heard_count) == (stroke.at < @elapsed) }
+
+pub fn Ringing.new(take peal: Peal) -> Ringing {
+  claim result.heard().is_empty()
+
+  Ringing { peal: Frozen.of(peal) }
+}
+
+pub fn Ringing.heard(self) -> [Stroke] { @peal.strokes[..@heard_count] }
+
+pub fn Ringing.is_over(self) -> Bool {
+  // Nothing is left to sound, so a count that was right along the way can't pass for the whole.
+  claim if result { @heard() == @peal.strokes }
+
+  @elapsed == @peal.length
+}
+
+// Plays on, and returns the strokes that have to sound now.
+pub fn Ringing.advance(edit self, milliseconds: Size) -> List<Stroke> {
+  // However the time is cut into frames, no stroke is dropped or repeated.
+  claim @heard() == (old self).heard() + result
+  claim @elapsed == min(old @elapsed + milliseconds, @peal.length)
+  claim identical(@peal, old @peal)
+
+  first = @heard_count
+  @elapsed += min(milliseconds, @peal.length - @elapsed)
+  while @heard_count < @peal.strokes.size and @peal.strokes[@heard_count].at < @elapsed {
+    @heard_count += 1
+  }
+
+  @peal.strokes[first..@heard_count]
+}
