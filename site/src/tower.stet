@@ -1,0 +1,41 @@
+// The state of the tower: how the bells are set, and the peal that's ringing or was last rung.
+import ./rules/bells { Bell, Plan, Setting }
+import ./rules/motion { Frame }
+import ./rules/peal { Peal }
+import ./rules/ringing { Ringing }
+
+// A hidden tab gets no frames, so a longer gap than this many milliseconds counts as a pause.
+const longest_frame = 250.0
+
+pub var plan = Plan {
+  treble: Setting { height: 70, notch: 2 },
+  middle: Setting { height: 110, notch: 4 },
+  tenor: Setting { height: 50, notch: 12 },
+}
+
+pub var latest: Ringing? = none
+pub live is_ringing = release.running
+
+pub action release() {
+  skip if running
+
+  @latest = Ringing(Peal(@plan))
+  var last_frame = (await Window.next_frame()).round()
+  while @latest is some(ringing) and not ringing.is_over() {
+    now = (await Window.next_frame()).round()
+    advance(min(now - last_frame, longest_frame).to_int_clamped(0, 1000))
+    last_frame = now
+  }
+}
+
+fn advance(milliseconds: Size) {
+  if edit @latest is some(ringing) { _ = ringing.advance(milliseconds) }
+}
+
+pub fn stop() { release.stop() }
+
+// Where a bell and its clapper are now: swinging, or else held ready at their height.
+pub fn frame(bell: Bell) -> Frame {
+  if @is_ringing and @latest is some(ringing) { return ringing.peal.frame(bell, ringing.elapsed) }
+  Frame { angle: F64(@plan.of(bell).height), lean: 0, speed: 0 }
+}
