@@ -1,9 +1,22 @@
+import icons { Icon }
+import ./sound/speaker { Speaker, WebSpeaker }
 import ./tower
 import ./views/belfry { Belfry }
 
+with Speaker = WebSpeaker {}
+
+// No note is played but by a peal as it advances.
+claim never uses Speaker.strike except [tower.advance]
+
 view Page() {
   <main class="dark">
-    <header><h1>"One Pull per Bell"</h1></header>
+    <header>
+      <h1>"One Pull per Bell"</h1>
+      <button class="ghost" on.click={tower.toggle_mute()}>
+        <Icon name={if tower.is_muted { icons.volume_x } else { icons.volume_2 }}/>
+        if tower.is_muted { "Unmute" } else { "Mute" }
+      </button>
+    </header>
     <div class="tower">
       <Belfry/>
       <button

@@ -3,9 +3,14 @@ import ./rules/bells { Bell, Plan, Setting }
 import ./rules/motion { Frame }
 import ./rules/peal { Peal }
 import ./rules/ringing { Ringing }
+import ./sound/speaker { Speaker }
 
 // A hidden tab gets no frames, so a longer gap than this many milliseconds counts as a pause.
 const longest_frame = 250.0
+
+// A frame finds each stroke a little late. So all are played this many seconds after their moments,
+// which keeps the rhythm exact.
+const sound_lag = 0.035
 
 pub var plan = Plan {
   treble: Setting { height: 70, notch: 2 },
@@ -14,11 +19,14 @@ pub var plan = Plan {
 }
 
 pub var latest: Ringing? = none
+pub var is_muted = false
 pub live is_ringing = release.running
 
 pub action release() {
   skip if running
 
+  Speaker.wake()
+  Speaker.set_muted(@is_muted)
   @latest = Ringing(Peal(@plan))
   var last_frame = (await Window.next_frame()).round()
   while @latest is some(ringing) and not ringing.is_over() {
@@ -29,7 +37,17 @@ pub action release() {
 }
 
 fn advance(milliseconds: Size) {
-  if edit @latest is some(ringing) { _ = ringing.advance(milliseconds) }
+  if edit @latest is some(ringing) {
+    for stroke in ringing.advance(milliseconds) {
+      lateness = F64(ringing.elapsed - stroke.at) / 1000.0
+      Speaker.strike(stroke.bell, stroke.loudness, max(sound_lag - lateness, 0.0))
+    }
+  }
+}
+
+pub fn toggle_mute() {
+  @is_muted = not @is_muted
+  Speaker.set_muted(@is_muted)
 }
 
 pub fn stop() { release.stop() }

@@ -1,0 +1,62 @@
+import test_tabs { open_tab, wait }
+import ./rules/strokes { Loudness }
+
+// Notes when each stroke would have come out of the speaker.
+type FakeSpeaker { moments: List<F64> = [] }
+
+FakeSpeaker is Speaker {
+  fn wake(self) {}
+
+  fn strike(edit self, _bell: Bell, _loudness: Loudness, delay: F64) {
+    @moments.push(F64(Clock.now().ms()) + delay * 1000.0)
+  }
+
+  fn set_muted(self, _is_muted: Bool) {}
+}
+
+const opening = Plan {
+  treble: Setting { height: 70, notch: 2 },
+  middle: Setting { height: 110, notch: 4 },
+  tenor: Setting { height: 50, notch: 12 },
+}
+
+test "each stroke is played once, at its loudness" with test_tabs, Speaker = FakeSpeaker {} {
+  tab = open_tab("/")
+  tab.set_frame_rate(each(5, 60))
+  wait(1s)
+  expect Speaker.strike.calls.is_empty()
+  tab.click("Release the bells")
+  wait(20s)
+  played = Speaker.strike.calls.map(call => (call.args.bell, call.args.loudness))
+  expect played.size == 15
+  expect played == Peal(opening).strokes.map(stroke => (stroke.bell, stroke.loudness))
+}
+
+test "the rhythm isn't rounded to frames" with test_tabs, Speaker = FakeSpeaker {} {
+  tab = open_tab("/")
+  tab.set_frame_rate(30)
+  tab.click("Release the bells")
+  wait(20s)
+  (strokes, moments) = (Peal(opening).strokes, Speaker.moments)
+  for i, stroke in strokes {
+    expect (moments[i] - moments[0]).is_near(F64(stroke.at - strokes[0].at), 2.0)
+  }
+}
+
+test "catching the bells ends their strokes" with test_tabs, Speaker = FakeSpeaker {} {
+  tab = open_tab("/")
+  tab.click("Release the bells")
+  wait(3s)
+  tab.click("Catch the bells")
+  played = Speaker.strike.calls.size
+  wait(20s)
+  expect 0 < played < 15 and Speaker.strike.calls.size == played
+}
+
+test "muting before the first release still holds" with test_tabs, Speaker = FakeSpeaker {} {
+  tab = open_tab("/")
+  tab.click("Mute")
+  tab.click("Release the bells")
+  tab.click("Unmute")
+  expect Speaker.set_muted.calls.map(call => call.args.is_muted) == [true, true, false]
+}
