@@ -1,7 +1,9 @@
 import icons { Icon }
+import widgets/tooltips { Tooltips }
 import ./sound/speaker { Speaker, WebSpeaker }
 import ./tower
 import ./views/belfry { Belfry }
+import ./views/timeline { Timeline }
 
 with Speaker = WebSpeaker {}
 
@@ -25,6 +27,8 @@ view Page() {
       >
         if tower.is_ringing { "Catch the bells" } else { "Release the bells" }
       </button>
+      <Timeline/>
     </div>
+    <Tooltips/>
   </main>
 }

@@ -1,5 +1,21 @@
-// Ways to read the page back, for the page tests.
+// What the page tests share.
 import test_tabs { BrowserTab, css }
+import ./rules/bells { Bell }
+import ./rules/strokes { Loudness }
+import ./sound/speaker { Speaker }
+
+// Notes when each stroke would have come out of the speaker.
+pub data FakeSpeaker { moments: List<F64> = [] }
+
+pub FakeSpeaker is Speaker {
+  fn wake(self) {}
+
+  fn strike(edit self, _bell: Bell, _loudness: Loudness, delay: F64) {
+    @moments.push(F64(Clock.now().ms()) + delay * 1000.0)
+  }
+
+  fn set_muted(self, _is_muted: Bool) {}
+}
 
 // The number between two pieces of an attribute's text.
 pub fn number_in(tab: BrowserTab, selector: Str, name: Str, before: Str, after: Str) -> F64 {

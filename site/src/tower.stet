@@ -3,6 +3,7 @@ import ./rules/bells { Bell, Plan, Setting }
 import ./rules/motion { Frame }
 import ./rules/peal { Peal }
 import ./rules/ringing { Ringing }
+import ./rules/strokes { Stroke }
 import ./sound/speaker { Speaker }
 
 // A hidden tab gets no frames, so a longer gap than this many milliseconds counts as a pause.
@@ -21,6 +22,8 @@ pub var plan = Plan {
 pub var latest: Ringing? = none
 pub var is_muted = false
 pub live is_ringing = release.running
+pub live elapsed: Size = @latest?.elapsed else 0
+pub live heard: List<Stroke> = if @latest is some(ringing) { ringing.heard() } else { [] }
 
 pub action release() {
   skip if running

@@ -1,18 +1,7 @@
 import test_tabs { open_tab, wait }
-import ./rules/strokes { Loudness }
+import ./page_helpers { FakeSpeaker }
 
-// Notes when each stroke would have come out of the speaker.
-type FakeSpeaker { moments: List<F64> = [] }
-
-FakeSpeaker is Speaker {
-  fn wake(self) {}
-
-  fn strike(edit self, _bell: Bell, _loudness: Loudness, delay: F64) {
-    @moments.push(F64(Clock.now().ms()) + delay * 1000.0)
-  }
-
-  fn set_muted(self, _is_muted: Bool) {}
-}
+with test_tabs, Speaker = FakeSpeaker {}
 
 const opening = Plan {
   treble: Setting { height: 70, notch: 2 },
@@ -20,7 +9,7 @@ const opening = Plan {
   tenor: Setting { height: 50, notch: 12 },
 }
 
-test "each stroke is played once, at its loudness" with test_tabs, Speaker = FakeSpeaker {} {
+test "each stroke is played once, at its loudness" {
   tab = open_tab("/")
   tab.set_frame_rate(each(5, 60))
   wait(1s)
@@ -32,7 +21,7 @@ test "each stroke is played once, at its loudness" with test_tabs, Speaker = Fak
   expect played == Peal(opening).strokes.map(stroke => (stroke.bell, stroke.loudness))
 }
 
-test "the rhythm isn't rounded to frames" with test_tabs, Speaker = FakeSpeaker {} {
+test "the rhythm isn't rounded to frames" {
   tab = open_tab("/")
   tab.set_frame_rate(30)
   tab.click("Release the bells")
@@ -43,7 +32,7 @@ test "the rhythm isn't rounded to frames" with test_tabs, Speaker = FakeSpeaker 
   }
 }
 
-test "catching the bells ends their strokes" with test_tabs, Speaker = FakeSpeaker {} {
+test "catching the bells ends their strokes" {
   tab = open_tab("/")
   tab.click("Release the bells")
   wait(3s)
@@ -53,7 +42,7 @@ test "catching the bells ends their strokes" with test_tabs, Speaker = FakeSpeak
   expect 0 < played < 15 and Speaker.strike.calls.size == played
 }
 
-test "muting before the first release still holds" with test_tabs, Speaker = FakeSpeaker {} {
+test "muting before the first release still holds" {
   tab = open_tab("/")
   tab.click("Mute")
   tab.click("Release the bells")

@@ -19,3 +19,6 @@
 @media (prefers-reduced-motion: no-preference) {
   .held .turning, .held .sally { transition: rotate .6s ease-out, translate .6s ease-out }
 }
+
+.spark { fill: var(--bell); fill-opacity: .55; stroke: #fffaf0; stroke-width: .4; opacity: 0; pointer-events: none; transform-box: fill-box; transform-origin: center; animation: spark .7s ease-out }
+@keyframes spark { from { opacity: 1; scale: .35 } }

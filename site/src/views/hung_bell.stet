@@ -1,6 +1,7 @@
 // One bell with its wheel, rope and clapper. The bell is cut open, so that the clapper shows.
 import ../rules/bells { Bell, Notch, clapper_units, hinge_depth }
-import ../rules/motion { Frame }
+import ../rules/motion { Frame, Lean }
+import ../rules/strokes { Loudness }
 import ./layout { axle_x, axle_y, rope_per_degree, scale, wheel_radius }
 
 // These are in the bell's own units, from its axle. The inside walls are straight, and lie just
@@ -29,7 +30,7 @@ pub view Metals() {
 }
 
 // Angles run against the clock, so that a raised bell has its mouth to the right.
-pub view HungBell(bell: Bell, notch: Notch, frame: Frame, is_held: Bool) {
+pub view HungBell(bell: Bell, notch: Notch, frame: Frame, is_held: Bool, children: view()) {
   <g class="bell-{bell.name}" class.held={is_held} transform="translate({axle_x(bell)} {axle_y})">
     <Rope x={-wheel_radius * scale(bell)} angle={frame.angle}/>
     <g transform="scale({scale(bell)})">
@@ -37,6 +38,7 @@ pub view HungBell(bell: Bell, notch: Notch, frame: Frame, is_held: Bool) {
         <Wheel/>
         <Body/>
         <Clapper notch={notch} degrees={F64(frame.lean) / 100.0}/>
+        children()
       </g>
       <circle class="axle" r="1"/>
     </g>
@@ -84,5 +86,17 @@ view Clapper(notch: Notch, degrees: F64) {
     <path d="M 0 0 V {@length}"/>
     <circle r="0.7"/>
     <circle class="ball" cy={@length} r={ball_radius}/>
+  </g>
+}
+
+// A flash where the ball met the bell, as large as the stroke was loud. It fades by itself.
+pub view Spark(notch: Notch, lean: Lean, loudness: Loudness) {
+  <g transform="translate(0 {hinge_depth}) rotate({F64(-lean) / 100.0})">
+    <circle
+      class="spark"
+      cx={F64(lean).sign() * ball_radius}
+      cy={clapper_units(notch)}
+      r={2.0 + F64(loudness).sqrt()}
+    />
   </g>
 }

@@ -1,0 +1,109 @@
+// The strokes that have been heard, in a lane for each bell.
+import ../rules/bells { Bell }
+import ../rules/motion { longest_swing }
+import ../rules/strokes { Stroke }
+import ../tower
+import ../words { seconds }
+
+const lane_height = 40
+
+// A swing's trace has a point for each of this many frames.
+const trace_step = 50
+
+// The timeline stretches to any width, so times are placed as percentages.
+fn across(at: Int) -> Text { "{F64(at * 100) / F64(longest_swing)}%" }
+
+fn lane_middle(bell: Bell) -> Int { Int(bell) * lane_height + lane_height / 2 }
+
+// A dot's area grows with its stroke's loudness.
+fn radius(stroke: Stroke) -> F64 { 1.5 + 1.2 * F64(stroke.loudness).sqrt() }
+
+// The bell's angle so far, with a point for each `trace_step` frames, in milliseconds and degrees.
+fn trace(bell: Bell, points: Size) -> Text {
+  ringing = tower.latest else return ""
+  List
+    .filled_by(points, i => {
+      at = i * trace_step
+      "{at},{(0.0 - ringing.peal.frame(bell, at).angle).round()}"
+    })
+    .join(" ")
+}
+
+pub view Timeline() {
+  <section class="timeline" aria-label="What was heard">
+    <ul class="tallies">
+      for bell in Bell.all {
+        <li class="bell-{bell.name}">
+          "{bell.title} " <b>"{tower.heard.count(stroke => stroke.bell == bell)}"</b>
+        </li>
+      }
+    </ul>
+    <svg
+      height={3 * lane_height + 20}
+      role="img"
+      aria-label="A timeline of {tower.heard.size.with_noun("stroke", "strokes")}"
+    >
+      <Ruler/>
+      for bell in Bell.all { <Trace bell={bell}/> }
+      <Strokes heard={tower.heard}/>
+      if tower.is_ringing {
+        <line
+          class="playhead"
+          x1={across(tower.elapsed)}
+          x2={across(tower.elapsed)}
+          y2={3 * lane_height}
+        />
+      }
+    </svg>
+    if tower.latest is none {
+      <p class="waiting">"Each stroke will be drawn here as you hear it."</p>
+    }
+  </section>
+}
+
+view Ruler() {
+  for second in 0..=longest_swing / 1000 {
+    x = across(second * 1000)
+    <line class="tick" class.major={second % 5 == 0} x1={x} x2={x} y2={3 * lane_height}/>
+    if second % 5 == 0 {
+      <text x={x} y={3 * lane_height + 15}>"{second} s"</text>
+    }
+  }
+}
+
+view Trace(bell: Bell) {
+  live points = tower.elapsed.ceil_div(trace_step)
+
+  <svg
+    class="trace bell-{bell.name}"
+    y={Int(bell) * lane_height}
+    height={lane_height}
+    viewBox="0 -180 {longest_swing} 360"
+    preserveAspectRatio="none"
+  >
+    <polyline points={trace(bell, @points)}/>
+  </svg>
+}
+
+view Strokes(heard: [Stroke]) {
+  // A thread runs from each stroke to the next, to show the order in which the bells spoke.
+  for i in 1..heard.size {
+    (from, to) = (heard[i - 1], heard[i])
+    <line
+      class="thread"
+      x1={across(from.at)}
+      y1={lane_middle(from.bell)}
+      x2={across(to.at)}
+      y2={lane_middle(to.bell)}
+    />
+  }
+  for i, stroke in heard key i {
+    <circle
+      class="stroke bell-{stroke.bell.name}"
+      cx={across(stroke.at)}
+      cy={lane_middle(stroke.bell)}
+      r={radius(stroke)}
+      data-tip="Stroke {i + 1}: {stroke.bell.title} at {seconds(stroke.at)}, loudness {stroke.loudness}"
+    />
+  }
+}

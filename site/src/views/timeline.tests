@@ -1,0 +1,62 @@
+import test_tabs { css, open_tab, wait }
+import ../page_helpers { FakeSpeaker, number_in }
+import ../sound/speaker { Speaker }
+
+with test_tabs, Speaker = FakeSpeaker {}
+
+test "before any peal, the timeline says what it's for" {
+  tab = open_tab("/")
+  expect tab.texts(css(".tallies li")) == ["Treble 0", "Middle 0", "Tenor 0"]
+  expect tab.is_visible("Each stroke will be drawn here as you hear it.")
+  tab.click("Release the bells")
+  expect not tab.is_visible("Each stroke will be drawn here as you hear it.")
+}
+
+test "the timeline has a dot for each stroke that has sounded, and none ahead of it" {
+  tab = open_tab("/")
+  tab.set_frame_rate(10)
+  tab.click("Release the bells")
+  for _ in 0..60 {
+    wait(250ms)
+    expect tab.count(css(".stroke")) == Speaker.strike.calls.size
+  }
+
+  expect tab.texts(css(".tallies li")) == ["Treble 4", "Middle 4", "Tenor 7"]
+  expect tab.count(css(".thread")) == 14
+}
+
+test "a dot is in its bell's lane, at its time, and as large as it was loud" {
+  tab = open_tab("/")
+  tab.set_frame_rate(5)
+  tab.click("Release the bells")
+  wait(20s)
+  dot = `.stroke[data-tip="Stroke 7: Tenor at 3.403 s, loudness 44"]`
+  expect tab.attribute(css(dot), "cx") == "17.015%"
+  expect tab.attribute(css(dot), "cy") == "100"
+  expect tab.attribute(css(dot), "r")?.to_float()?.round_to(2) == 9.46
+
+  // The Tenor's trace starts 50 degrees up, and is at its far side 1.15 seconds later.
+  trace = ".trace.bell-tenor polyline"
+  expect number_in(tab, trace, "points", "0,", " ") == -50.0
+  expect number_in(tab, trace, "points", " 1150,", " ") == 43.0
+}
+
+test "a caught peal keeps its dots until the next release" {
+  tab = open_tab("/")
+  tab.click("Release the bells")
+  wait(3s)
+  tab.click("Catch the bells")
+  wait(5s)
+  expect 0 < tab.count(css(".stroke")) == Speaker.strike.calls.size
+  tab.click("Release the bells")
+  expect tab.count(css(".stroke")) == 0
+}
+
+test "a bell sparks when it's struck, and not before" {
+  tab = open_tab("/")
+  tab.click("Release the bells")
+  wait(2s)
+  expect tab.count(css(".bell-tenor .spark")) == 0
+  wait(600ms)
+  expect tab.count(css(".bell-tenor .spark")) == 1
+}
