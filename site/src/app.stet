@@ -3,6 +3,7 @@ import widgets/tooltips { Tooltips }
 import ./sound/speaker { Speaker, WebSpeaker }
 import ./tower
 import ./views/belfry { Belfry }
+import ./views/controls { ReleaseBar, Sliders }
 import ./views/timeline { Timeline }
 
 with Speaker = WebSpeaker {}
@@ -21,12 +22,12 @@ view Page() {
     </header>
     <div class="tower">
       <Belfry/>
-      <button
-        class="primary"
-        on.click={if tower.is_ringing { tower.stop() } else { tower.release() }}
-      >
-        if tower.is_ringing { "Catch the bells" } else { "Release the bells" }
-      </button>
+      <Sliders/>
+      <ReleaseBar>
+        <p role="status">
+          if tower.plan.is_all_down() { "Raise at least one bell." }
+        </p>
+      </ReleaseBar>
       <Timeline/>
     </div>
     <Tooltips/>

@@ -1,5 +1,5 @@
 // What the page tests share.
-import test_tabs { BrowserTab, css }
+import test_tabs { BrowserTab, css, wait }
 import ./rules/bells { Bell }
 import ./rules/strokes { Loudness }
 import ./sound/speaker { Speaker }
@@ -27,4 +27,18 @@ pub fn number_in(tab: BrowserTab, selector: Str, name: Str, before: Str, after: 
 // The degrees through which a bell is drawn as raised.
 pub fn drawn_angle(tab: BrowserTab, bell: Str) -> F64 {
   0.0 - number_in(tab, ".bell-{bell} .turning", "style", "rotate:", "deg")
+}
+
+pub fn set_bell(tab: BrowserTab, bell: Str, height: Int, notch: Int) {
+  tab.type("{bell} height", "{height}")
+  tab.type("{bell} clapper", "{notch}")
+}
+
+// Each bell's height and clapper, as the sliders' labels give them.
+pub fn readings(tab: BrowserTab) -> Text { tab.texts(css(".sliders b")).join(" ") }
+
+pub fn ring_to_the_end(tab: BrowserTab) {
+  tab.set_frame_rate(5)
+  tab.click("Release the bells")
+  wait(21s)
 }

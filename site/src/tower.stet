@@ -1,5 +1,5 @@
 // The state of the tower: how the bells are set, and the peal that's ringing or was last rung.
-import ./rules/bells { Bell, Plan, Setting }
+import ./rules/bells { Bell, Height, Notch, Plan, Setting }
 import ./rules/motion { Frame }
 import ./rules/peal { Peal }
 import ./rules/ringing { Ringing }
@@ -21,11 +21,30 @@ pub var plan = Plan {
 
 pub var latest: Ringing? = none
 pub var is_muted = false
+pub var is_hurried = false
+live pace = if @is_hurried { 3 } else { 1 }
 pub live is_ringing = release.running
 pub live elapsed: Size = @latest?.elapsed else 0
 pub live heard: List<Stroke> = if @latest is some(ringing) { ringing.heard() } else { [] }
 
-pub action release() {
+pub fn set_height(bell: Bell, height: Height) { adjust(bell, Setting { ..@plan.of(bell), height }) }
+
+pub fn set_notch(bell: Bell, notch: Notch) { adjust(bell, Setting { ..@plan.of(bell), notch }) }
+
+// Each bell gets one pull, so a change can't steer a peal. It ends it.
+fn adjust(bell: Bell, setting: Setting) {
+  if setting == @plan.of(bell) { return }
+  catch_bells()
+  @plan.set(bell, setting)
+}
+
+pub fn catch_bells() { release.stop() }
+
+pub fn release_or_catch() {
+  if @is_ringing { catch_bells() } else if not @plan.is_all_down() { release() }
+}
+
+action release() {
   skip if running
 
   Speaker.wake()
@@ -34,7 +53,7 @@ pub action release() {
   var last_frame = (await Window.next_frame()).round()
   while @latest is some(ringing) and not ringing.is_over() {
     now = (await Window.next_frame()).round()
-    advance(min(now - last_frame, longest_frame).to_int_clamped(0, 1000))
+    advance(min(now - last_frame, longest_frame).to_int_clamped(0, 1000) * @pace)
     last_frame = now
   }
 }
@@ -42,7 +61,7 @@ pub action release() {
 fn advance(milliseconds: Size) {
   if edit @latest is some(ringing) {
     for stroke in ringing.advance(milliseconds) {
-      lateness = F64(ringing.elapsed - stroke.at) / 1000.0
+      lateness = F64(ringing.elapsed - stroke.at) / F64(@pace) / 1000.0
       Speaker.strike(stroke.bell, stroke.loudness, max(sound_lag - lateness, 0.0))
     }
   }
@@ -53,7 +72,7 @@ pub fn toggle_mute() {
   Speaker.set_muted(@is_muted)
 }
 
-pub fn stop() { release.stop() }
+pub fn toggle_hurry() { @is_hurried = not @is_hurried }
 
 // Where a bell and its clapper are now: swinging, or else held ready at their height.
 pub fn frame(bell: Bell) -> Frame {

@@ -21,14 +21,16 @@ test "each stroke is played once, at its loudness" {
   expect played == Peal(opening).strokes.map(stroke => (stroke.bell, stroke.loudness))
 }
 
-test "the rhythm isn't rounded to frames" {
+test "the rhythm isn't rounded to frames, even in a hurry" {
   tab = open_tab("/")
   tab.set_frame_rate(30)
+  speed = each(1.0, 3.0)
+  if speed == 3.0 { tab.click("Hurry") }
   tab.click("Release the bells")
   wait(20s)
   (strokes, moments) = (Peal(opening).strokes, Speaker.moments)
   for i, stroke in strokes {
-    expect (moments[i] - moments[0]).is_near(F64(stroke.at - strokes[0].at), 2.0)
+    expect (moments[i] - moments[0]).is_near(F64(stroke.at - strokes[0].at) / speed, 2.0)
   }
 }
 

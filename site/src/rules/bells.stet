@@ -49,3 +49,5 @@ pub fn Plan.set(edit self, bell: Bell, setting: Setting) {
     :tenor => @tenor = setting
   }
 }
+
+pub fn Plan.is_all_down(self) -> Bool { Bell.all.all(bell => @of(bell).height == 0) }

@@ -1,0 +1,19 @@
+.sliders { display: grid; grid-template-columns: repeat(3, 1fr) }
+.bell { display: grid; gap: 2px; padding: 0 18px 10px }
+h2 { margin: 0; font-size: 1.15rem; font-weight: 500; color: var(--bell) }
+.bell label { display: grid; grid-template-columns: 3.4rem 1fr 3.3rem; gap: 8px; align-items: center; margin: 0; font-weight: 400 }
+.bell span { color: var(--dim) }
+.bell b { text-align: end; font-weight: 600; font-variant-numeric: tabular-nums; white-space: nowrap }
+.bell input { width: 100%; min-width: 0; height: 24px; min-height: 0; margin: 0; accent-color: var(--bell); --primary: var(--bell) }
+
+.release-bar { display: flex; align-items: center; gap: 16px; min-height: 66px; padding: 8px 18px; border-top: 1px solid var(--rule) }
+.release { flex: none; width: 12.2rem; height: 44px; font-size: 1rem; font-weight: 600 }
+.hurry { flex: none; margin: 0 0 0 auto; color: var(--dim) }
+
+@media (max-width: 680px) {
+  .sliders { grid-template-columns: 1fr }
+  .bell { grid-template-columns: 3.8rem 1fr; align-items: center; padding: 6px 14px }
+  h2 { grid-row: span 2 }
+  .bell input { height: 30px }
+  .release-bar { flex-wrap: wrap; gap: 8px; padding: 12px 14px }
+}

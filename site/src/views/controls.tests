@@ -1,0 +1,54 @@
+import test_tabs { css, open_tab, wait }
+import ../page_helpers { FakeSpeaker, readings, ring_to_the_end, set_bell }
+import ../sound/speaker { Speaker }
+
+with test_tabs, Speaker = FakeSpeaker {}
+
+test "the sliders set their own bell, and the next peal follows them" {
+  tab = open_tab("/")
+  expect readings(tab) == "70° 40 cm 110° 60 cm 50° 120 cm"
+  set_bell(tab, "Treble", 170, 1)
+  set_bell(tab, "Middle", 90, 6)
+  expect readings(tab) == "170° 36 cm 90° 70 cm 50° 120 cm"
+  expect tab.attribute(css(".bell-middle .ball"), "cy") == "14"
+  ring_to_the_end(tab)
+  expect tab.texts(css(".tallies li")) == ["Treble 16", "Middle 0", "Tenor 7"]
+}
+
+test "moving a slider ends the peal that's ringing" {
+  tab = open_tab("/")
+  tab.click("Release the bells")
+  wait(1500ms)
+  tab.type("Tenor clapper", "3")
+  wait(20s)
+  expect tab.is_visible("Release the bells") and Speaker.strike.calls.size == 3
+}
+
+test "there's nothing to release while every bell is down" {
+  tab = open_tab("/")
+  for bell in ["Treble", "Middle", "Tenor"] { tab.type("{bell} height", "0") }
+  expect tab.is_disabled("Release the bells") and tab.is_visible("Raise at least one bell.")
+  tab.type("Middle height", "10")
+  expect tab.is_enabled("Release the bells") and not tab.is_visible("Raise at least one bell.")
+}
+
+test "hurrying partway through gives the same strokes sooner" {
+  tab = open_tab("/")
+  tab.click("Release the bells")
+  wait(3s)
+  tab.click("Hurry")
+  wait(4500ms)
+  expect tab.is_visible("Release the bells")
+  expect tab.texts(css(".tallies li")) == ["Treble 4", "Middle 4", "Tenor 7"]
+}
+
+test "a peal waits while its tab is hidden" {
+  tab = open_tab("/")
+  tab.click("Release the bells")
+  wait(1500ms)
+  tab.hide()
+  wait(1m)
+  tab.show()
+  wait(100ms)
+  expect tab.is_visible("Catch the bells") and Speaker.strike.calls.size == 3
+}
