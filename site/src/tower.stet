@@ -32,7 +32,7 @@ pub fn set_height(bell: Bell, height: Height) { adjust(bell, Setting { ..@plan.o
 pub fn set_notch(bell: Bell, notch: Notch) { adjust(bell, Setting { ..@plan.of(bell), notch }) }
 
 // Each bell gets one pull, so a change can't steer a peal. It ends it.
-fn adjust(bell: Bell, setting: Setting) {
+pub fn adjust(bell: Bell, setting: Setting) {
   if setting == @plan.of(bell) { return }
   catch_bells()
   @plan.set(bell, setting)

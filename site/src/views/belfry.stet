@@ -1,6 +1,7 @@
 // The picture of the three bells.
 import ../rules/bells { Bell }
 import ../tower
+import ./grips { Grip, Point, grip_at }
 import ./hung_bell { HungBell, Metals, Spark }
 import ./layout
 import ./scenery { Scenery }
@@ -8,8 +9,48 @@ import ./scenery { Scenery }
 // In milliseconds of the peal.
 const spark_life = 900
 
+// The event gives pixels on the screen, and the picture may be drawn at any size.
+fn point_of(event: PointerEvent) -> Point {
+  zoom = layout.width / event.width
+  Point { x: event.x * zoom, y: event.y * zoom }
+}
+
 pub view Belfry() {
-  <svg viewBox="0 0 {layout.width} {layout.height}" role="img" aria-label="The belfry">
+  // What each pointer has hold of, so that two fingers can raise two bells.
+  var grips = Map<Int, Grip>()
+  var is_over_a_grip = false
+
+  fn take_hold(event: PointerEvent) {
+    if event.button != 0 or tower.is_ringing { return }
+    grip = grip_at(tower.plan, point_of(event)) else return
+    if not @grips.any((_, other) => other.bell == grip.bell) { @grips[event.id] = grip }
+  }
+
+  fn follow(event: PointerEvent) {
+    @is_over_a_grip = grip_at(tower.plan, point_of(event)) is not none
+    if @grips.get(event.id) is some(grip) {
+      tower.adjust(grip.bell, grip.setting_at(point_of(event)))
+    }
+  }
+
+  // A release takes the bells out of the player's hands.
+  task let_go {
+    run while tower.is_ringing
+
+    @grips = Map()
+  }
+
+  <svg
+    viewBox="0 0 {layout.width} {layout.height}"
+    role="img"
+    aria-label="The belfry"
+    class.can-grip={@is_over_a_grip and not tower.is_ringing}
+    class.gripped={not @grips.is_empty()}
+    on.pointerdown={take_hold(event)}
+    on.pointermove={follow(event)}
+    on.pointerup={@grips.swap_remove(event.id)}
+    on.pointercancel={@grips.swap_remove(event.id)}
+  >
     <Metals/>
     <Scenery/>
     for bell in Bell.all {

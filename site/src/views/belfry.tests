@@ -1,7 +1,7 @@
-import test_tabs { open_tab, wait }
+import test_tabs { BrowserTab, open_tab, role, wait }
 import ../rules/bells { Setting }
 import ../rules/motion { swing }
-import ../page_helpers { drawn_angle, number_in }
+import ../page_helpers { drawn_angle, number_in, readings }
 
 with test_tabs
 
@@ -34,4 +34,62 @@ test "catching the bells puts them back, with their clappers in the middle" {
   wait(1s)
   expect drawn_angle(tab, "tenor") == 50.0
   expect number_in(tab, ".bell-tenor .clapper", "transform", "rotate(", ")") == 0.0
+}
+
+fn drag(tab: BrowserTab, from: (F64, F64), to: (F64, F64)) {
+  tab.point_at(role(:img, "The belfry"), from.0, from.1)
+  tab.pointer_down()
+  tab.point_at(role(:img, "The belfry"), to.0, to.1)
+  tab.pointer_up()
+}
+
+test "pulling a rope raises its bell, at any size of window" {
+  tab = open_tab("/")
+  tab.resize(each(1280, 500), 800)
+  drag(tab, (96.0, 270.0), (110.0, 298.0))
+  expect readings(tab) == "110° 40 cm 110° 60 cm 50° 120 cm"
+  drag(tab, (400.0, 300.0), (400.0, 10.0))
+  expect readings(tab) == "110° 40 cm 0° 60 cm 50° 120 cm"
+}
+
+test "a bell can be turned by its body, as far as it will go" {
+  tab = open_tab("/")
+  drag(tab, (846.0, 209.0), (846.0, 131.0))
+  expect readings(tab) == "70° 40 cm 110° 60 cm 130° 120 cm"
+  drag(tab, (846.0, 131.0), (760.0, 60.0))
+  expect readings(tab) == "70° 40 cm 110° 60 cm 170° 120 cm"
+}
+
+test "a clapper is shortened by dragging its ball" {
+  tab = open_tab("/")
+  drag(tab, (901.0, 255.0), (880.0, 237.0))
+  expect readings(tab) == "70° 40 cm 110° 60 cm 50° 90 cm"
+}
+
+test "dragging the sky, or a bell that's swinging, changes nothing" {
+  tab = open_tab("/")
+  drag(tab, (480.0, 40.0), (600.0, 300.0))
+  tab.click("Release the bells")
+  drag(tab, (96.0, 270.0), (96.0, 330.0))
+  expect readings(tab) == "70° 40 cm 110° 60 cm 50° 120 cm" and tab.is_visible("Catch the bells")
+}
+
+test "two fingers pull two ropes, and an interrupted pull stays where it was" {
+  (tab, belfry) = (open_tab("/"), role(:img, "The belfry"))
+  tab.finger_down(belfry, 96.0, 270.0, finger: 1)
+  tab.finger_down(belfry, 703.0, 270.0, finger: 2)
+  tab.finger_move(belfry, 96.0, 284.0, finger: 1)
+  tab.finger_move(belfry, 703.0, 305.0, finger: 2)
+  tab.cancel_touch()
+  tab.point_at(belfry, 96.0, 350.0)
+  expect readings(tab) == "90° 40 cm 110° 60 cm 100° 120 cm"
+}
+
+test "a release takes the rope out of the hand that holds it" {
+  (tab, belfry) = (open_tab("/"), role(:img, "The belfry"))
+  tab.point_at(belfry, 96.0, 270.0)
+  tab.pointer_down()
+  tab.press_in("Release the bells", "enter")
+  tab.point_at(belfry, 96.0, 330.0)
+  expect readings(tab) == "70° 40 cm 110° 60 cm 50° 120 cm" and tab.is_visible("Catch the bells")
 }

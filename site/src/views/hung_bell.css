@@ -17,7 +17,7 @@
 
 /* A bell that isn't swinging is hauled to its height. */
 @media (prefers-reduced-motion: no-preference) {
-  .held .turning, .held .sally { transition: rotate .6s ease-out, translate .6s ease-out }
+  .held .turning, .held .sally { transition: rotate var(--haul) ease-out, translate var(--haul) ease-out }
 }
 
 .spark { fill: var(--bell); fill-opacity: .55; stroke: #fffaf0; stroke-width: .4; opacity: 0; pointer-events: none; transform-box: fill-box; transform-origin: center; animation: spark .7s ease-out }
