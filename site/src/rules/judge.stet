@@ -1,0 +1,126 @@
+// Judges a request from a peal's strokes and nothing else, and says what was wrong.
+import ./bells { Bell }
+import ./requests { Request, is_met, is_second_knock, never_clash, wait_before }
+import ./strokes { Loudness, Stroke }
+
+pub type Verdict = met | missed(Fault)
+
+// An `index` is the place in the sequence of the first stroke that was at fault. Times are in
+// milliseconds.
+pub type Fault =
+  | wrong_count(heard: Int, wanted: Int)
+  | too_few(heard: Int, wanted: Int)
+  | wrong_share(bell: Bell, heard: Int, wanted: Int)
+  | too_few_doubles(heard: Int, wanted: Int)
+  | out_of_turn(index: Size)
+  | clash(index: Size)
+  | too_loud(index: Size, limit: Loudness)
+  | uneven(shortest: Int, longest: Int)
+  | no_pause(longest: Int?)
+
+pub fn judge(request: Request, strokes: [Stroke]) -> Verdict {
+  claim (result == :met) == is_met(request, strokes)
+
+  // Only the request for silence is ever thanked for silence.
+  claim if strokes.is_empty() { (result == :met) == (request == :hush) }
+
+  check(request, strokes) catch fault { return :missed(fault) }
+  :met
+}
+
+fn check(request: Request, strokes: [Stroke]) {
+  match request {
+    :seven => need_exactly(strokes, 7)
+    :knocks => need_doubles(strokes, 3, within: 400)
+    :steady => {
+      need_order(strokes, [:tenor])
+      need_at_least(strokes, 8)
+      need_even_waits(strokes, 300)
+    }
+    :hush => need_exactly(strokes, 0)
+    :duet => {
+      need_turns(strokes)
+      need_no_clash(strokes)
+      need_at_least(strokes, 6)
+    }
+    :noon => {
+      need_share(strokes, :treble, 4)
+      need_share(strokes, :middle, 4)
+      need_share(strokes, :tenor, 4)
+    }
+    :gentle => {
+      need_soft(strokes, 20)
+      need_at_least(strokes, 6)
+    }
+    :ghost => need_pause(strokes, 5000)
+    :wedding => {
+      need_order(strokes, [:treble, :middle, :tenor])
+      need_no_clash(strokes)
+      need_exactly(strokes, 6)
+    }
+  }
+}
+
+fn need_exactly(strokes: [Stroke], wanted: Int) {
+  if strokes.size != wanted { fail Fault.wrong_count(strokes.size, wanted) }
+}
+
+fn need_at_least(strokes: [Stroke], wanted: Int) {
+  if strokes.size < wanted { fail Fault.too_few(strokes.size, wanted) }
+}
+
+fn need_share(strokes: [Stroke], bell: Bell, wanted: Int) {
+  heard = strokes.count(it => it.bell == bell)
+  if heard != wanted { fail Fault.wrong_share(bell, heard, wanted) }
+}
+
+fn need_doubles(strokes: [Stroke], wanted: Int, within: Int) {
+  var doubles = 0
+  for i, second in strokes {
+    if strokes[..i].any(first => first.bell == second.bell and second.at - first.at <= within) {
+      doubles += 1
+    }
+  }
+
+  if doubles < wanted { fail Fault.too_few_doubles(doubles, wanted) }
+}
+
+// The bells have to speak in this order, round and round.
+fn need_order(strokes: [Stroke], order: [Bell]) {
+  for i, stroke in strokes {
+    if stroke.bell != order[i % order.size] { fail Fault.out_of_turn(i) }
+  }
+}
+
+// Whichever two bells speak first have to go on taking turns.
+fn need_turns(strokes: [Stroke]) {
+  for i in 1..strokes.size {
+    is_repeat = strokes[i].bell == strokes[i - 1].bell
+    if is_repeat or (i >= 2 and strokes[i].bell != strokes[i - 2].bell) {
+      fail Fault.out_of_turn(i)
+    }
+  }
+}
+
+fn need_no_clash(strokes: [Stroke]) {
+  if waits(strokes).find_where(wait => wait < 100) is some(i) { fail Fault.clash(i + 1) }
+}
+
+fn need_soft(strokes: [Stroke], limit: Loudness) {
+  if strokes.find_where(it => it.loudness > limit) is some(i) { fail Fault.too_loud(i, limit) }
+}
+
+fn need_even_waits(strokes: [Stroke], leeway: Int) {
+  (some(shortest), some(longest)) = (waits(strokes).min(), waits(strokes).max()) else return
+  if longest - shortest > leeway { fail Fault.uneven(shortest, longest) }
+}
+
+fn need_pause(strokes: [Stroke], wanted: Int) {
+  longest = waits(strokes).max() else fail Fault.no_pause(none)
+  if longest < wanted { fail Fault.no_pause(longest) }
+}
+
+// The time from each stroke to the next.
+fn waits(strokes: [Stroke]) -> List<Int> {
+  List.filled_by(max(strokes.size - 1, 0), i => strokes[i + 1].at - strokes[i].at)
+}
