@@ -1,4 +1,5 @@
 // The three bells, and the two things that a player may set on each.
+import json { Json }
 
 // Each bell is the same shape at another size, so its parts are measured in its own `unit`, which
 // is in centimeters. `reach` is the length, in units, of a plain pendulum that keeps its time.
@@ -22,9 +23,17 @@ pub type Height = Int where 0 <= it <= highest and it % height_step == 0
 pub type Notch = Int where 1 <= it <= last_notch
 
 pub data Setting { height: Height, notch: Notch }
+pub Setting is Json
 
 // How all three bells are set.
 pub data Plan { treble: Setting, middle: Setting, tenor: Setting }
+pub Plan is Json
+
+pub fn Setting.new(height: Height, notch: Notch) -> Setting { Setting { height, notch } }
+
+pub fn Plan.new(treble: Setting, middle: Setting, tenor: Setting) -> Plan {
+  Plan { treble, middle, tenor }
+}
 
 pub fn clapper_units(notch: Notch) -> Int { 8 + notch }
 

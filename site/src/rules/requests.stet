@@ -1,6 +1,7 @@
 // What the village asks for, and just what it takes to satisfy each request.
 import ./bells { Bell, Height }
 import ./strokes { Stroke }
+import json { Json }
 
 // `lowest` is how high each bell has to start. It limits the controls, and is no part of judging.
 pub table Request | lowest: Height {
@@ -14,6 +15,8 @@ pub table Request | lowest: Height {
   ghost | 0
   wedding | 0
 }
+
+pub Request is Json
 
 // The milliseconds between a stroke and the one before it.
 pub spec fn wait_before(strokes: [Stroke], i: Int) -> Int { strokes[i].at - strokes[i - 1].at }

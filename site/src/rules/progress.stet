@@ -1,0 +1,82 @@
+// What's kept between visits: the requests that have been met, and how the bells were left.
+import json { Json }
+import ./bells { Bell, Plan, Setting }
+import ./judge { Verdict, judge }
+import ./requests { Request, is_met }
+import ./ringing { Ringing }
+
+// Wherever a request is optional, none means ringing for pleasure.
+pub type Progress {
+  pub readonly met: List<Request> = [],
+  // Each request has its own plan, so a solution is still there when the player comes back to it.
+  plans: Map<Text, Plan> = Map(),
+}
+
+pub Progress is Json
+
+pub fn Progress.new() -> Progress { Progress {} }
+
+pub fn Progress.plan(self, request: Request?) -> Plan {
+  // Silence can't be had by leaving a bell down, whatever was saved.
+  claim if request is some(asked) {
+    every bell: Bell { result.of(bell).height >= asked.lowest }
+  }
+
+  var plan = @plans.get(key(request)) else opening(request)
+  if request is some(asked) {
+    plan.treble.height = max(plan.treble.height, asked.lowest)
+    plan.middle.height = max(plan.middle.height, asked.lowest)
+    plan.tenor.height = max(plan.tenor.height, asked.lowest)
+  }
+
+  plan
+}
+
+pub fn Progress.set_plan(edit self, request: Request?, plan: Plan) { @plans[key(request)] = plan }
+
+pub fn Progress.record(edit self, request: Request?, ringing: Ringing) {
+  // A request is earned only by a peal that meets it and has rung to its end, and is never lost.
+  claim every other: Request {
+    @met.has(other)
+      == ((old @met).has(other)
+        or (request == other and ringing.is_over() and is_met(other, ringing.peal.strokes)))
+  }
+
+  asked = request else return
+  if verdict(asked, ringing) == :met and not @met.has(asked) { @met.push(asked) }
+}
+
+// The first request that's still open, looking onward from `after` and then from the start.
+pub fn Progress.next_request(self, after: Request?) -> Request? {
+  open = Request.all.filter(request => not @met.has(request))
+  open.first_where(request => after is some(last) and Int(request) > Int(last)) else open.first()
+}
+
+// There's no verdict until the bells are still, since one more stroke could change it.
+pub fn verdict(request: Request, ringing: Ringing) -> Verdict? {
+  claim (result is none) == not ringing.is_over()
+  claim (result == :met) == (ringing.is_over() and is_met(request, ringing.peal.strokes))
+
+  if not ringing.is_over() { return none }
+  judge(request, ringing.heard())
+}
+
+fn key(request: Request?) -> Str { request?.name else "free" }
+
+const down = Setting { height: 0, notch: 5 }
+
+// Each request opens with bells that make a start on it, but don't meet it.
+fn opening(request: Request?) -> Plan {
+  match request {
+    :seven => Plan(Setting(70, 2), Setting(110, 4), Setting(50, 12))
+    :knocks => Plan(Setting(110, 3), down, down)
+    :steady => Plan(down, down, Setting(100, 3))
+    :hush => Plan(Setting(90, 4), Setting(90, 10), Setting(90, 3))
+    :duet => Plan(Setting(80, 1), down, Setting(120, 4))
+    :noon => Plan(Setting(90, 3), Setting(90, 3), Setting(90, 3))
+    :gentle => Plan(Setting(70, 12), Setting(70, 9), down)
+    :ghost => Plan(down, down, Setting(130, 9))
+    :wedding => Plan(Setting(80, 2), Setting(80, 2), Setting(80, 2))
+    none => Plan(Setting(150, 2), Setting(120, 10), Setting(90, 12))
+  }
+}

@@ -1,0 +1,46 @@
+import ./helpers { solution }
+import ./peal { Peal }
+
+fn rung(plan: Plan, milliseconds: Size = 20_000) -> Ringing {
+  var ringing = Ringing(Peal(plan))
+  _ = ringing.advance(milliseconds)
+  ringing
+}
+
+test "no request is met by the bells that it opens with" (request: Request) {
+  expect verdict(request, rung(Progress().plan(request))) is :missed(_)
+}
+
+test "a peal that's cut short earns nothing, even with just seven strokes heard" {
+  var progress = Progress()
+  ringing = rung(progress.plan(:seven), milliseconds: 3500)
+  expect ringing.heard().size == 7 and verdict(:seven, ringing) is none
+  progress.record(:seven, ringing)
+  expect progress.met.is_empty()
+}
+
+test "a request is earned once, only by its own peal, and outlasts a later miss" {
+  var progress = Progress()
+  progress.record(none, rung(solution(:seven)))
+  expect progress.met.is_empty()
+  for plan in [solution(:seven), solution(:seven), solution(:noon)] {
+    progress.record(:seven, rung(plan))
+    expect progress.met == [Request.seven]
+  }
+}
+
+test "each request keeps its own plan" {
+  var progress = Progress()
+  progress.set_plan(:duet, solution(:duet))
+  progress.set_plan(none, solution(:noon))
+  expect progress.plan(:duet) == solution(:duet) and progress.plan(none) == solution(:noon)
+  expect progress.plan(:seven) == Progress().plan(:seven)
+}
+
+test "the next request skips those that are met, and wraps round" {
+  progress = Progress { met: [:seven, :steady, :wedding] }
+  expect progress.next_request(none) == :knocks
+  expect progress.next_request(:knocks) == :hush
+  expect progress.next_request(:ghost) == :knocks
+  expect Progress { met: Request.all }.next_request(:duet) is none
+}
