@@ -1,3 +1,12 @@
-main { max-width: 1360px; margin: 0 auto; padding: 12px 20px 24px; background: none; color: inherit }
-h1 { font-size: 1.7rem; font-weight: 500; margin: 0 }
-.tower { background: var(--panel); border: 1px solid var(--rule); border-radius: 14px; overflow: hidden }
+main { display: grid; grid-template: "header header" auto "tower post" auto "tower notebook" 1fr / minmax(0, 1fr) 330px; gap: 10px 22px; max-width: 1480px; margin: 0 auto; padding: 10px 20px 16px; background: none; color: inherit }
+header { grid-area: header; display: flex; align-items: center; gap: 4px }
+h1 { margin: 0; font-size: 1.7rem; font-weight: 500; white-space: nowrap }
+.tagline { flex: 1; margin: 4px 0 0 14px; color: var(--dim); font: italic 1.05rem var(--font-heading) }
+.post-place { grid-area: post }
+.tower { grid-area: tower; align-self: start; background: var(--panel); border: 1px solid var(--rule); border-radius: 14px; overflow: hidden }
+
+@media (max-width: 1080px) {
+  main { grid-template: "header" "post" "tower" "notebook" / minmax(0, 1fr); gap: 14px; padding: 10px }
+  h1 { flex: 1; font-size: 1.45rem }
+  .tagline { display: none }
+}

@@ -4,6 +4,8 @@ import ./sound/speaker { Speaker, WebSpeaker }
 import ./tower
 import ./views/belfry { Belfry }
 import ./views/controls { ReleaseBar, Sliders }
+import ./views/post { Post }
+import ./views/status { Status }
 import ./views/timeline { Timeline }
 
 with Speaker = WebSpeaker {}
@@ -15,19 +17,17 @@ view Page() {
   <main class="dark">
     <header>
       <h1>"One Pull per Bell"</h1>
+      <p class="tagline">"A bell and its clapper are two pendulums, and they seldom agree."</p>
       <button class="ghost" on.click={tower.toggle_mute()}>
         <Icon name={if tower.is_muted { icons.volume_x } else { icons.volume_2 }}/>
         if tower.is_muted { "Unmute" } else { "Mute" }
       </button>
     </header>
+    <div class="post-place"><Post/></div>
     <div class="tower">
       <Belfry/>
       <Sliders/>
-      <ReleaseBar>
-        <p role="status">
-          if tower.plan.is_all_down() { "Raise at least one bell." }
-        </p>
-      </ReleaseBar>
+      <ReleaseBar><Status/></ReleaseBar>
       <Timeline/>
     </div>
     <Tooltips/>

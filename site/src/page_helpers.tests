@@ -1,6 +1,6 @@
 // What the page tests share.
 import test_tabs { BrowserTab, css, wait }
-import ./rules/bells { Bell }
+import ./rules/bells { Bell, Plan }
 import ./rules/strokes { Loudness }
 import ./sound/speaker { Speaker }
 
@@ -42,3 +42,11 @@ pub fn ring_to_the_end(tab: BrowserTab) {
   tab.click("Release the bells")
   wait(21s)
 }
+
+pub fn set_plan(tab: BrowserTab, plan: Plan) {
+  for bell in Bell.all {
+    set_bell(tab, bell.title, plan.of(bell).height, plan.of(bell).notch)
+  }
+}
+
+pub fn status(tab: BrowserTab) -> Text { tab.texts(css(".release-bar [role=status]")).join("") }

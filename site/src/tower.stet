@@ -1,7 +1,11 @@
-// The state of the tower: how the bells are set, and the peal that's ringing or was last rung.
-import ./rules/bells { Bell, Height, Notch, Plan, Setting }
+// The state of the tower: the open request, how the bells are set, and the peal that's ringing or
+// was last rung.
+import storage
+import ./rules/bells { Bell, Height, Notch, Setting }
 import ./rules/motion { Frame }
 import ./rules/peal { Peal }
+import ./rules/progress { Progress }
+import ./rules/requests { Request }
 import ./rules/ringing { Ringing }
 import ./rules/strokes { Stroke }
 import ./sound/speaker { Speaker }
@@ -13,11 +17,14 @@ const longest_frame = 250.0
 // which keeps the rhythm exact.
 const sound_lag = 0.035
 
-pub var plan = Plan {
-  treble: Setting { height: 70, notch: 2 },
-  middle: Setting { height: 110, notch: 4 },
-  tenor: Setting { height: 50, notch: 12 },
-}
+live saved = storage.slot("one-pull-per-bell", Progress())
+pub live met = @saved.value.met
+pub live met_count = Request.all.count(it => @met.has(it))
+
+// The request that's open, or none while the player rings for pleasure.
+pub var request: Request? = @saved.value.next_request(none)
+pub live next_request = @saved.value.next_request(@request)
+pub live plan = @saved.value.plan(@request)
 
 pub var latest: Ringing? = none
 pub var is_muted = false
@@ -27,15 +34,28 @@ pub live is_ringing = release.running
 pub live elapsed: Size = @latest?.elapsed else 0
 pub live heard: List<Stroke> = if @latest is some(ringing) { ringing.heard() } else { [] }
 
+pub live verdict = progress.verdict(try @request, try @latest)
+
+// A peal is only ever judged against the request that it was rung for.
+pub fn choose(choice: Request?) {
+  if choice == @request { return }
+  catch_bells()
+  @latest = none
+  @request = choice
+}
+
 pub fn set_height(bell: Bell, height: Height) { adjust(bell, Setting { ..@plan.of(bell), height }) }
 
 pub fn set_notch(bell: Bell, notch: Notch) { adjust(bell, Setting { ..@plan.of(bell), notch }) }
 
 // Each bell gets one pull, so a change can't steer a peal. It ends it.
 pub fn adjust(bell: Bell, setting: Setting) {
-  if setting == @plan.of(bell) { return }
+  var changed = copy @plan
+  changed.set(bell, Setting { ..setting, height: max(setting.height, @request?.lowest else 0) })
+  if changed == @plan { return }
   catch_bells()
-  @plan.set(bell, setting)
+  open = @request
+  @saved.change(it => it.set_plan(open, changed))
 }
 
 pub fn catch_bells() { release.stop() }
@@ -56,6 +76,8 @@ action release() {
     advance(min(now - last_frame, longest_frame).to_int_clamped(0, 1000) * @pace)
     last_frame = now
   }
+
+  record()
 }
 
 fn advance(milliseconds: Size) {
@@ -65,6 +87,11 @@ fn advance(milliseconds: Size) {
       Speaker.strike(stroke.bell, stroke.loudness, max(sound_lag - lateness, 0.0))
     }
   }
+}
+
+fn record() {
+  (open, some(ringing)) = (@request, @latest) else return
+  @saved.change(it => it.record(open, ringing))
 }
 
 pub fn toggle_mute() {

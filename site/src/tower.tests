@@ -1,4 +1,5 @@
 import test_tabs { open_tab, wait }
+import ./rules/bells { Plan }
 import ./page_helpers { FakeSpeaker }
 
 with test_tabs, Speaker = FakeSpeaker {}

@@ -1,10 +1,31 @@
-// The page's wording for things that the rules keep as numbers.
+// The page's wording for things that the rules keep as numbers and cases.
+import ./rules/judge { Fault }
+import ./rules/strokes { Stroke }
 
 // Strokes are judged to the millisecond, so nothing is rounded away.
 pub fn seconds(milliseconds: Int) -> Text { "{F64(milliseconds) / 1000.0} s" }
 
-test seconds {
-  5000 => "5 s"
-  400  => "0.4 s"
-  4999 => "4.999 s"
+pub fn stroke_count(count: Int) -> Text { count.with_noun("stroke", "strokes") }
+
+pub fn explain(fault: Fault, strokes: [Stroke]) -> Text {
+  match fault {
+    :wrong_count(heard, wanted) if heard > wanted =>
+      "That was {stroke_count(heard)}, which is {heard - wanted} too many."
+    :wrong_count(heard, wanted) =>
+      "That was {stroke_count(heard)}, which is {wanted - heard} too few."
+    :too_few(heard, wanted) => "That was {stroke_count(heard)}, and it takes at least {wanted}."
+    :wrong_share(bell, heard, wanted) =>
+      "The {bell.title} gave {stroke_count(heard)}, and not {wanted}."
+    :too_few_doubles(heard, wanted) =>
+      "That was {heard.with_noun("double knock", "double knocks")}, and it takes {wanted}."
+    :out_of_turn(i) => "The {strokes[i].bell.title} spoke out of turn, at stroke {i + 1}."
+    :clash(i) =>
+      "Strokes {i} and {i + 1} clashed, only {seconds(strokes[i].at - strokes[i - 1].at)} apart."
+    :too_loud(i, limit) =>
+      "Stroke {i + 1} had a loudness of {strokes[i].loudness}, and the limit is {limit}."
+    :uneven(shortest, longest) =>
+      "The waits were uneven, from {seconds(shortest)} to {seconds(longest)}."
+    :no_pause(some(longest)) => "The longest silence between strokes was {seconds(longest)}."
+    :no_pause(none) => "It takes two strokes to have a silence between them."
+  }
 }

@@ -13,14 +13,14 @@ pub fn all_settings() -> List<Setting> {
 
 // One way to meet each request, as a height and a notch for each bell.
 table answer(request: Request) -> [(Int, Int)] {
-  :seven => [(0, 1), (0, 1), (50, 12)]
-  :knocks => [(170, 1), (0, 1), (0, 1)]
-  :steady => [(0, 1), (0, 1), (110, 12)]
-  :hush => [(100, 8), (90, 6), (100, 7)]
-  :duet => [(80, 1), (0, 1), (90, 2)]
-  :noon => [(70, 2), (110, 4), (100, 4)]
-  :gentle => [(40, 12), (40, 9), (0, 1)]
-  :ghost => [(0, 1), (0, 1), (170, 9)]
+  :seven   => [(0, 1), (0, 1), (50, 12)]
+  :knocks  => [(170, 1), (0, 1), (0, 1)]
+  :steady  => [(0, 1), (0, 1), (110, 12)]
+  :hush    => [(100, 8), (90, 6), (100, 7)]
+  :duet    => [(80, 1), (0, 1), (90, 2)]
+  :noon    => [(70, 2), (110, 4), (100, 4)]
+  :gentle  => [(40, 12), (40, 9), (0, 1)]
+  :ghost   => [(0, 1), (0, 1), (170, 9)]
   :wedding => [(70, 3), (80, 3), (80, 4)]
 }
 

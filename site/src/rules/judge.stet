@@ -18,6 +18,13 @@ pub type Fault =
   | uneven(shortest: Int, longest: Int)
   | no_pause(longest: Int?)
 
+pub fn Fault.culprit(self) -> Size? {
+  match self {
+    :out_of_turn(index) | :clash(index) | :too_loud(index, _) => index
+    else => none
+  }
+}
+
 pub fn judge(request: Request, strokes: [Stroke]) -> Verdict {
   claim (result == :met) == is_met(request, strokes)
 

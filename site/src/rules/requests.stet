@@ -1,19 +1,19 @@
 // What the village asks for, and just what it takes to satisfy each request.
+import json { Json }
 import ./bells { Bell, Height }
 import ./strokes { Stroke }
-import json { Json }
 
 // `lowest` is how high each bell has to start. It limits the controls, and is no part of judging.
 pub table Request | lowest: Height {
-  seven | 0
-  knocks | 0
-  steady | 0
-  hush | 90
-  duet | 0
-  noon | 0
-  gentle | 0
-  ghost | 0
-  wedding | 0
+  seven           | 0
+  knocks          | 0
+  steady          | 0
+  hush            | 90
+  duet            | 0
+  noon            | 0
+  gentle          | 0
+  ghost           | 0
+  wedding         | 0
 }
 
 pub Request is Json

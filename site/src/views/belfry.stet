@@ -33,9 +33,9 @@ pub view Belfry() {
     }
   }
 
-  // A release takes the bells out of the player's hands.
+  // A release, or a change of request, takes the bells out of the player's hands.
   task let_go {
-    run while tower.is_ringing
+    restart on tower.is_ringing, tower.request
 
     @grips = Map()
   }
@@ -52,7 +52,7 @@ pub view Belfry() {
     on.pointercancel={@grips.swap_remove(event.id)}
   >
     <Metals/>
-    <Scenery/>
+    <Scenery met={tower.met}/>
     for bell in Bell.all {
       <HungBell
         bell={bell}

@@ -1,8 +1,9 @@
 // What's behind the bells: the dusk, the village, and the tower's stone and timber.
 import ../rules/bells { Bell }
+import ../rules/requests { Request }
 import ./layout { axle_x, axle_y, height, width }
 
-// Each has the x and y of its doorstep.
+// Each request comes from one house, which lights up once it's met. These are their doorsteps.
 const houses: List<(Int, Int)> = [
   (118, 344), (166, 350), (222, 343),
   (432, 347), (486, 342), (544, 351),
@@ -19,7 +20,7 @@ fn arch(bell: Bell) -> Text {
   "M {axle_x(bell) - 122.0} 358 V 150 q 0 -100 122 -134 q 122 34 122 134 V 358 Z"
 }
 
-pub view Scenery() {
+pub view Scenery(met: [Request]) {
   live arches = Bell.all.map(arch).join(" ")
 
   <defs>
@@ -41,15 +42,15 @@ pub view Scenery() {
   <path class="moon" d="M 232 84 a 15 15 0 1 0 17 21 a 13 13 0 0 1 -17 -21"/>
   <path class="far-hills" d="M 0 322 Q 110 288 250 318 T 520 312 T 760 316 T 960 300 V 384 H 0"/>
   <path class="near-hills" d="M 0 346 Q 160 330 320 342 T 640 340 T 960 338 V 384 H 0"/>
-  for i, (x, y) in houses key i { <House x={x} y={y}/> }
+  for i, (x, y) in houses key i { <House x={x} y={y} is_lit={met.has(Request.all[i])}/> }
   <path fill="url(#stones)" fill-rule="evenodd" d="M 0 0 H {width} V {height} H 0 Z {@arches}"/>
   <path class="arch" d={@arches}/>
   <rect class="floor" y="358" width={width} height="26"/>
   <rect class="beam" y={axle_y - 4.0} width={width} height="17"/>
 }
 
-view House(x: Int, y: Int) {
-  <g class="house" transform="translate({x} {y})">
+view House(x: Int, y: Int, is_lit: Bool) {
+  <g class="house" class.lit={is_lit} transform="translate({x} {y})">
     <path d="M -15 4 V -14 H -18 L -8 -25 H 3 V -30 H 7 V -25 H 8 L 18 -14 H 15 V 4 Z"/>
     <path class="window" d="M -10 -11 h 6 v 7 h -6 Z M 4 -11 h 6 v 7 h -6 Z"/>
   </g>

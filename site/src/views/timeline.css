@@ -11,6 +11,7 @@ text { fill: var(--dim); font-size: 11px; text-anchor: middle }
 polyline { fill: none; stroke: var(--bell); opacity: .35; vector-effect: non-scaling-stroke }
 .thread { stroke: var(--cream); opacity: .3 }
 .stroke { fill: var(--bell); stroke: #191622 }
+.culprit { fill: none; stroke: #ff6b6b; stroke-width: 2; stroke-dasharray: 4 2; pointer-events: none }
 .playhead { stroke: var(--cream); stroke-width: 1.5 }
 
 .waiting { position: absolute; inset: 10px 26px 26px 7.5rem; display: grid; place-items: center; margin: 0; color: var(--dim); text-align: center }

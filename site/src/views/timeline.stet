@@ -3,7 +3,7 @@ import ../rules/bells { Bell }
 import ../rules/motion { longest_swing }
 import ../rules/strokes { Stroke }
 import ../tower
-import ../words { seconds }
+import ../words { seconds, stroke_count }
 
 const lane_height = 40
 
@@ -41,11 +41,20 @@ pub view Timeline() {
     <svg
       height={3 * lane_height + 20}
       role="img"
-      aria-label="A timeline of {tower.heard.size.with_noun("stroke", "strokes")}"
+      aria-label="A timeline of {stroke_count(tower.heard.size)}"
     >
       <Ruler/>
       for bell in Bell.all { <Trace bell={bell}/> }
       <Strokes heard={tower.heard}/>
+      if tower.verdict is :missed(fault) and fault.culprit() is some(index) {
+        stroke = tower.heard[index]
+        <circle
+          class="culprit"
+          cx={across(stroke.at)}
+          cy={lane_middle(stroke.bell)}
+          r={radius(stroke) + 5.0}
+        />
+      }
       if tower.is_ringing {
         <line
           class="playhead"

@@ -1,0 +1,83 @@
+// The village's requests: a tab for each, and the letter that's open.
+import icons { Icon }
+import widgets/tabs
+import ../letters { letter }
+import ../rules/requests { Request }
+import ../tower
+
+// The last tab has no request.
+const choices: List<Request?> = Request.all.map(request => some(request)) + [none]
+
+fn tab_name(choice: Request?) -> Text {
+  request = choice else return "Ring for pleasure"
+  title = "{Int(request) + 1}. {letter(request).title}"
+  if tower.met.has(request) { "{title} (done)" } else { title }
+}
+
+pub view Post() {
+  <section class="post" aria-label="Village requests">
+    <header>
+      <h2>"Village requests"</h2>
+      <span class="score">"{tower.met_count} of {Request.all.size} done"</span>
+    </header>
+    <tabs.Tabs
+      id="requests"
+      aria-label="Requests"
+      items={choices}
+      selected={tower.request}
+      on.select={tower.choose(value)}
+    >
+      view label(choice) { <Seal choice={choice}/> }
+    </tabs.Tabs>
+    <tabs.Panel id="requests">
+      if tower.request is some(request) {
+        <RequestLetter key={request} request={request}/>
+      } else {
+        <Leisure/>
+      }
+    </tabs.Panel>
+  </section>
+}
+
+view Seal(choice: Request?) {
+  live is_done = choice is some(request) and tower.met.has(request)
+
+  <span class="seal" class.done={@is_done} aria-hidden="true" data-tip={tab_name(choice)}>
+    if choice is some(request) { "{Int(request) + 1}" } else { <Icon name={icons.music}/> }
+  </span>
+  <span class="sr-only">{tab_name(choice)}</span>
+}
+
+view RequestLetter(request: Request) {
+  live words = letter(request)
+  live is_done = tower.met.has(request)
+
+  <article class="letter">
+    <h3>
+      {@words.title} if @is_done { <span class="stamp">"Done"</span> }
+    </h3>
+    <p class="plea">
+      {if @is_done { @words.thanks } else { @words.plea }}
+    </p>
+    <p class="from">{@words.from}</p>
+    <p class="terms">{@words.terms}</p>
+    if not @is_done {
+      <details><summary>"A hint"</summary><p>{@words.hint}</p></details>
+    } else if tower.next_request is some(next) {
+      <button class="next" on.click={tower.choose(next)}>
+        "Next request" <Icon name={icons.arrow_right}/>
+      </button>
+    } else {
+      <p class="finale">"Every window in the village is lit. Thank you, ringer."</p>
+    }
+  </article>
+}
+
+view Leisure() {
+  <article class="letter">
+    <h3>"Ring for pleasure"</h3>
+    <p class="plea">
+      "Nobody is counting. Take all three to the top and hear them tumble, or hunt for a rhythm that you like."
+    </p>
+  </article>
+}

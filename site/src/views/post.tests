@@ -1,0 +1,115 @@
+import test_tabs { BrowserTab, css, open_blank_tab, open_tab, wait }
+import ../page_helpers { FakeSpeaker, readings, ring_to_the_end, set_bell, set_plan, status }
+import ../rules/helpers { solution }
+import ../sound/speaker { Speaker }
+
+with test_tabs, Speaker = FakeSpeaker {}
+
+fn score(tab: BrowserTab) -> Text { tab.texts(css(".score")).join("") }
+
+test "a miss is explained, and a hit is thanked and lights a house" {
+  tab = open_tab("/")
+  ring_to_the_end(tab)
+  expect status(tab) == "That was 15 strokes, which is 8 too many."
+  expect score(tab) == "0 of 9 done" and tab.count(css(".house.lit")) == 0
+  set_plan(tab, solution(:seven))
+  ring_to_the_end(tab)
+  expect status(tab) == "Just what was asked for!"
+  expect tab.is_visible("Seven on the dot. The soup is saved.")
+  expect score(tab) == "1 of 9 done" and tab.count(css(".house.lit")) == 1
+}
+
+test "the whole village can be satisfied, one letter after another" {
+  set_time_limit(120s)
+  tab = open_tab("/")
+  tab.click("Hurry")
+  for request in Request.all {
+    expect tab.texts(css(".letter h3")) == [letter(request).title]
+    set_plan(tab, solution(request))
+    ring_to_the_end(tab)
+    if request != :wedding { tab.click("Next request") }
+  }
+
+  expect score(tab) == "9 of 9 done" and tab.count(css(".house.lit")) == 9
+  expect tab.is_visible("Every window in the village is lit. Thank you, ringer.")
+}
+
+test "catching the bells at the seventh stroke doesn't count" {
+  tab = open_tab("/")
+  tab.click("Release the bells")
+  wait(3480ms)
+  tab.click("Catch the bells")
+  wait(20s)
+  expect status(tab) == "Caught after 7 strokes. Only a peal that rings to its end is judged."
+  expect score(tab) == "0 of 9 done"
+}
+
+test "a silent peal can't be carried over to the request for silence" {
+  tab = open_tab("/")
+  for bell in ["Treble", "Middle", "Tenor"] { set_bell(tab, bell, 20, 7) }
+  tab.click("Release the bells")
+  wait(each(1s, 10s))
+  tab.click("4. The baby's asleep")
+  wait(20s)
+  expect score(tab) == "0 of 9 done" and status(tab).starts_with("Drag a bell")
+}
+
+test "no bell goes below 90 degrees while the baby sleeps" {
+  tab = open_tab("/")
+  tab.click("4. The baby's asleep")
+  tab.type("Tenor height", "120")
+  tab.press_in("Tenor height", "home")
+  expect readings(tab) == "90° 48 cm 90° 90 cm 90° 66 cm"
+  tab.click("2. Knock, knock")
+  expect tab.value("Tenor height") == "0"
+}
+
+test "the stroke that was at fault is ringed on the timeline" {
+  tab = open_tab("/")
+  tab.click("3. Fog on the river")
+  set_bell(tab, "Tenor", 50, 12)
+  set_bell(tab, "Middle", 80, 7)
+  ring_to_the_end(tab)
+  expect status(tab) == "The Middle spoke out of turn, at stroke 4."
+  expect tab.attribute(css(".culprit"), "cx") == "25.835%"
+  expect tab.attribute(css(".culprit"), "cy") == "60"
+}
+
+test "ringing for pleasure is counted, but not judged" {
+  tab = open_tab("/")
+  tab.click("Ring for pleasure")
+  set_plan(tab, solution(:seven))
+  ring_to_the_end(tab)
+  expect status(tab) == "That was 7 strokes." and score(tab) == "0 of 9 done"
+}
+
+test "a reload opens the next request, and the last one's solution is still set" {
+  tab = open_tab("/")
+  set_plan(tab, solution(:seven))
+  ring_to_the_end(tab)
+  tab.reload()
+  expect tab.texts(css(".letter h3")) == ["Knock, knock"]
+  tab.click("1. Seven o'clock (done)")
+  expect readings(tab) == "0° 36 cm 0° 45 cm 50° 120 cm"
+}
+
+test "two tabs that ring at once each keep what they earn" {
+  (first, second) = (open_tab("/"), open_tab("/"))
+  second.click("2. Knock, knock")
+  set_plan(first, solution(:seven))
+  set_plan(second, solution(:knocks))
+  first.set_frame_rate(5)
+  first.click("Release the bells")
+  ring_to_the_end(second)
+  expect score(first) == "2 of 9 done" and score(second) == "2 of 9 done"
+}
+
+test "the game can be played with damaged or full storage" {
+  tab = open_blank_tab()
+  tab.store(:local, "one-pull-per-bell", `{"met":["seven"],"plans":{"knocks":7}}`)
+  tab.visit("/")
+  tab.set_storage_full(each(false, true))
+  set_plan(tab, solution(:seven))
+  ring_to_the_end(tab)
+  expect score(tab) == "1 of 9 done"
+}

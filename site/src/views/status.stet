@@ -1,0 +1,24 @@
+// One sentence on how the peal went, or on what to do next.
+import ../tower
+import ../words { explain, stroke_count }
+
+fn sentence() -> Text {
+  if tower.is_ringing { return "Listen…" }
+  if tower.plan.is_all_down() { return "Raise at least one bell." }
+  ringing =
+    tower.latest else return "Drag a bell, its rope or its clapper, and then let go of all three."
+  count = stroke_count(tower.heard.size)
+  match tower.verdict {
+    :met => "Just what was asked for!"
+    :missed(fault) => explain(fault, tower.heard)
+    none if ringing.is_over() => "That was {count}."
+    none if tower.request is none => "Caught after {count}."
+    none => "Caught after {count}. Only a peal that rings to its end is judged."
+  }
+}
+
+pub view Status() {
+  <p role="status" class.met={tower.verdict == :met} class.missed={tower.verdict is :missed(_)}>
+    {sentence()}
+  </p>
+}
