@@ -16,6 +16,6 @@
 html, body { background: var(--night); color: var(--cream) }
 
 /* Each bell has one color, on its rope, its sliders and its strokes. */
-.bell-treble { --bell: #7fd6cb }
-.bell-middle { --bell: #f4c465 }
-.bell-tenor { --bell: #f49486 }
+.bell-treble { --bell: #7fd6cb; @palette { color: #7fd6cb } }
+.bell-middle { --bell: #f4c465; @palette { color: #f4c465 } }
+.bell-tenor { --bell: #f49486; @palette { color: #f49486 } }

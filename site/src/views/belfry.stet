@@ -75,6 +75,7 @@ view Sparks(bell: Bell) {
         notch={ringing.peal.plan.of(bell).notch}
         lean={ringing.peal.frame(bell, stroke.at).lean}
         loudness={stroke.loudness}
+        age={F64(tower.elapsed - stroke.at) / F64(spark_life)}
       />
     }
   }

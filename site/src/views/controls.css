@@ -2,9 +2,10 @@
 .bell { display: grid; gap: 2px; padding: 0 18px 10px }
 h2 { margin: 0; font-size: 1.15rem; font-weight: 500; color: var(--bell) }
 .bell label { display: grid; grid-template-columns: 3.4rem 1fr 3.3rem; gap: 8px; align-items: center; margin: 0; font-weight: 400 }
+.bell label > * { grid-column: auto }
 .bell span { color: var(--dim) }
 .bell b { text-align: end; font-weight: 600; font-variant-numeric: tabular-nums; white-space: nowrap }
-.bell input { width: 100%; min-width: 0; height: 24px; min-height: 0; margin: 0; accent-color: var(--bell); --primary: var(--bell) }
+.bell input { width: 100%; min-width: 0; height: 24px; min-height: 0; margin: 0; accent-color: var(--bell) }
 
 .release-bar { display: flex; align-items: center; gap: 16px; min-height: 66px; padding: 8px 18px; border-top: 1px solid var(--rule) }
 .release { flex: none; width: 12.2rem; height: 44px; font-size: 1rem; font-weight: 600 }

@@ -20,5 +20,4 @@
   .held .turning, .held .sally { transition: rotate var(--haul) ease-out, translate var(--haul) ease-out }
 }
 
-.spark { fill: var(--bell); fill-opacity: .55; stroke: #fffaf0; stroke-width: .4; opacity: 0; pointer-events: none; transform-box: fill-box; transform-origin: center; animation: spark .7s ease-out }
-@keyframes spark { from { opacity: 1; scale: .35 } }
+.spark { fill: var(--bell); fill-opacity: .5; stroke: #fffaf0; stroke-width: .4 }

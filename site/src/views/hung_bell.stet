@@ -89,14 +89,15 @@ view Clapper(notch: Notch, degrees: F64) {
   </g>
 }
 
-// A flash where the ball met the bell, as large as the stroke was loud. It fades by itself.
-pub view Spark(notch: Notch, lean: Lean, loudness: Loudness) {
+// A flash where the ball met the bell, as large as the stroke was loud. `age` runs from 0 to 1.
+pub view Spark(notch: Notch, lean: Lean, loudness: Loudness, age: F64) {
   <g transform="translate(0 {hinge_depth}) rotate({F64(-lean) / 100.0})">
     <circle
       class="spark"
       cx={F64(lean).sign() * ball_radius}
       cy={clapper_units(notch)}
-      r={2.0 + F64(loudness).sqrt()}
+      r={(2.0 + F64(loudness).sqrt()) * (0.4 + 0.8 * age.sqrt())}
+      opacity={(1.0 - age) * (1.0 - age)}
     />
   </g>
 }

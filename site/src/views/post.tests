@@ -71,7 +71,7 @@ test "the stroke that was at fault is ringed on the timeline" {
   set_bell(tab, "Middle", 80, 7)
   ring_to_the_end(tab)
   expect status(tab) == "The Middle spoke out of turn, at stroke 4."
-  expect tab.attribute(css(".culprit"), "cx") == "25.835%"
+  expect tab.attribute(css(".culprit"), "cx") == "{516700.0 / 15000.0}%"
   expect tab.attribute(css(".culprit"), "cy") == "60"
 }
 

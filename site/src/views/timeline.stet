@@ -1,6 +1,5 @@
 // The strokes that have been heard, in a lane for each bell.
 import ../rules/bells { Bell }
-import ../rules/motion { longest_swing }
 import ../rules/strokes { Stroke }
 import ../tower
 import ../words { seconds, stroke_count }
@@ -10,8 +9,11 @@ const lane_height = 40
 // A swing's trace has a point for each of this many frames.
 const trace_step = 50
 
+// The milliseconds that the timeline covers: the whole peal, up to the next five seconds.
+live span = (tower.latest?.peal.length else 15_000).ceil_div(5000) * 5000
+
 // The timeline stretches to any width, so times are placed as percentages.
-fn across(at: Int) -> Text { "{F64(at * 100) / F64(longest_swing)}%" }
+fn across(at: Int) -> Text { "{F64(at * 100) / F64(@span)}%" }
 
 fn lane_middle(bell: Bell) -> Int { Int(bell) * lane_height + lane_height / 2 }
 
@@ -71,7 +73,7 @@ pub view Timeline() {
 }
 
 view Ruler() {
-  for second in 0..=longest_swing / 1000 {
+  for second in 0..=@span / 1000 {
     x = across(second * 1000)
     <line class="tick" class.major={second % 5 == 0} x1={x} x2={x} y2={3 * lane_height}/>
     if second % 5 == 0 {
@@ -87,7 +89,7 @@ view Trace(bell: Bell) {
     class="trace bell-{bell.name}"
     y={Int(bell) * lane_height}
     height={lane_height}
-    viewBox="0 -180 {longest_swing} 360"
+    viewBox="0 -180 {@span} 360"
     preserveAspectRatio="none"
   >
     <polyline points={trace(bell, @points)}/>

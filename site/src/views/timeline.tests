@@ -31,7 +31,8 @@ test "a dot is in its bell's lane, at its time, and as large as it was loud" {
   tab.click("Release the bells")
   wait(20s)
   dot = `.stroke[data-tip="Stroke 7: Tenor at 3.403 s, loudness 44"]`
-  expect tab.attribute(css(dot), "cx") == "17.015%"
+  expect tab.texts(css(".timeline text")) == ["0 s", "5 s", "10 s", "15 s"]
+  expect tab.attribute(css(dot), "cx") == "{340300.0 / 15000.0}%"
   expect tab.attribute(css(dot), "cy") == "100"
   expect tab.attribute(css(dot), "r")?.to_float()?.round_to(2) == 9.46
 
