@@ -4,6 +4,7 @@ import ./sound/speaker { Speaker, WebSpeaker }
 import ./tower
 import ./views/belfry { Belfry }
 import ./views/controls { ReleaseBar, Sliders }
+import ./views/notebook_chart { NotebookChart }
 import ./views/post { Post }
 import ./views/status { Status }
 import ./views/timeline { Timeline }
@@ -30,6 +31,7 @@ view Page() {
       <ReleaseBar><Status/></ReleaseBar>
       <Timeline/>
     </div>
+    <NotebookChart/>
     <Tooltips/>
   </main>
 }

@@ -19,12 +19,18 @@ const sound_lag = 0.035
 
 live saved = storage.slot("one-pull-per-bell", Progress())
 pub live met = @saved.value.met
+pub live notebook = @saved.value.notebook
 pub live met_count = Request.all.count(it => @met.has(it))
 
 // The request that's open, or none while the player rings for pleasure.
 pub var request: Request? = @saved.value.next_request(none)
 pub live next_request = @saved.value.next_request(@request)
+pub live lowest = @request?.lowest else 0
 pub live plan = @saved.value.plan(@request)
+
+// The notebook shows the bell that was last touched, or else the first that's raised.
+var touched: Bell? = none
+pub live studied = @touched else Bell.all.first_where(it => @plan.of(it).height > 0) else :treble
 
 pub var latest: Ringing? = none
 pub var is_muted = false
@@ -41,8 +47,11 @@ pub fn choose(choice: Request?) {
   if choice == @request { return }
   catch_bells()
   @latest = none
+  @touched = none
   @request = choice
 }
+
+pub fn study(bell: Bell) { @touched = bell }
 
 pub fn set_height(bell: Bell, height: Height) { adjust(bell, Setting { ..@plan.of(bell), height }) }
 
@@ -51,14 +60,19 @@ pub fn set_notch(bell: Bell, notch: Notch) { adjust(bell, Setting { ..@plan.of(b
 // Each bell gets one pull, so a change can't steer a peal. It ends it.
 pub fn adjust(bell: Bell, setting: Setting) {
   var changed = copy @plan
-  changed.set(bell, Setting { ..setting, height: max(setting.height, @request?.lowest else 0) })
+  changed.set(bell, Setting { ..setting, height: max(setting.height, @lowest) })
   if changed == @plan { return }
   catch_bells()
+  study(bell)
   open = @request
   @saved.change(it => it.set_plan(open, changed))
 }
 
-pub fn catch_bells() { release.stop() }
+fn catch_bells() {
+  if not @is_ringing { return }
+  release.stop()
+  record()
+}
 
 pub fn release_or_catch() {
   if @is_ringing { catch_bells() } else if not @plan.is_all_down() { release() }

@@ -1,7 +1,8 @@
-// What's kept between visits: the requests that have been met, and how the bells were left.
+// What's kept between visits: the requests that have been met, the plans, and the notebook.
 import json { Json }
 import ./bells { Bell, Plan, Setting }
 import ./judge { Verdict, judge }
+import ./notebook { Notebook }
 import ./requests { Request, is_met }
 import ./ringing { Ringing }
 
@@ -10,6 +11,7 @@ pub type Progress {
   pub readonly met: List<Request> = [],
   // Each request has its own plan, so a solution is still there when the player comes back to it.
   plans: Map<Text, Plan> = Map(),
+  pub readonly notebook: Notebook = Notebook(),
 }
 
 pub Progress is Json
@@ -42,6 +44,7 @@ pub fn Progress.record(edit self, request: Request?, ringing: Ringing) {
         or (request == other and ringing.is_over() and is_met(other, ringing.peal.strokes)))
   }
 
+  @notebook.record(ringing)
   asked = request else return
   if verdict(asked, ringing) == :met and not @met.has(asked) { @met.push(asked) }
 }

@@ -21,7 +21,7 @@ view BellSliders(bell: Bell) {
         type="range"
         aria-label="{bell.title} height"
         aria-valuetext="{@setting.height} degrees"
-        min={tower.request?.lowest else 0}
+        min={tower.lowest}
         max={highest}
         step={height_step}
         value={@setting.height}

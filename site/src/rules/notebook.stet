@@ -1,0 +1,25 @@
+// How many strokes each setting gave, for the settings that the player has heard.
+import json { Json }
+import ./bells { Bell, Setting }
+import ./ringing { Ringing }
+
+pub type Notebook { counts: Map<Text, Size> = Map() }
+pub Notebook is Json
+
+pub fn Notebook.new() -> Notebook { Notebook {} }
+
+pub fn Notebook.count(self, bell: Bell, setting: Setting) -> Size? {
+  @counts.get(key(bell, setting))
+}
+
+// Notes each bell that swung and has come to rest, even if the others were caught.
+pub fn Notebook.record(edit self, ringing: Ringing) {
+  for bell in Bell.all {
+    setting = ringing.peal.plan.of(bell)
+    if setting.height > 0 and ringing.peal.swings.of(bell).size <= ringing.elapsed {
+      @counts[key(bell, setting)] = ringing.heard().count(stroke => stroke.bell == bell)
+    }
+  }
+}
+
+fn key(bell: Bell, setting: Setting) -> Text { "{bell.name} {setting.height} {setting.notch}" }

@@ -1,0 +1,51 @@
+import test_tabs { BrowserTab, css, open_tab, role, wait }
+import ../page_helpers { FakeSpeaker, readings, ring_to_the_end, set_bell }
+import ../sound/speaker { Speaker }
+
+with test_tabs, Speaker = FakeSpeaker {}
+
+fn counts(tab: BrowserTab, bell: Str) -> List<Text> {
+  tab.click(role(:tab, bell))
+  tab.texts(css(".count"))
+}
+
+test "each bell's count is noted in its own square, and outlasts a reload" {
+  tab = open_tab("/")
+  expect counts(tab, "Tenor").is_empty()
+  ring_to_the_end(tab)
+  set_bell(tab, "Tenor", 100, 7)
+  set_bell(tab, "Middle", 0, 7)
+  ring_to_the_end(tab)
+  tab.reload()
+  expect counts(tab, "Treble") == ["4"] and counts(tab, "Middle") == ["4"]
+  expect counts(tab, "Tenor") == ["7", "0"]
+
+  // The twelfth column, and the thirteenth row from the top.
+  square = css(`.square[data-tip="50°, 120 cm: 7 strokes"]`)
+  expect tab.attribute(square, "transform") == "translate(278 180)"
+}
+
+test "a bell that's caught isn't noted, but one that had already stopped is" {
+  tab = open_tab("/")
+  tab.set_frame_rate(5)
+  tab.click("Release the bells")
+  wait(12s)
+  tab.click("Catch the bells")
+  expect counts(tab, "Tenor") == ["7"] and counts(tab, "Middle").is_empty()
+}
+
+test "picking a square sets the bell that was last touched" {
+  tab = open_tab("/")
+  tab.type("Middle height", "30")
+  tab.click(css(`.square[data-tip="140°, 95 cm"]`))
+  expect readings(tab) == "70° 40 cm 140° 95 cm 50° 120 cm"
+  expect tab.attribute(css(".current"), "x") == "256"
+    and tab.attribute(css(".current"), "y") == "45"
+}
+
+test "a square below the request's lowest height can't be picked" {
+  tab = open_tab("/")
+  tab.click("4. The baby's asleep")
+  tab.click(css(`.square[data-tip="80°, 64 cm"]`))
+  expect readings(tab) == "90° 48 cm 90° 90 cm 90° 66 cm"
+}
