@@ -1,4 +1,5 @@
 import icons { Icon }
+import widgets/toasts { ToastList }
 import widgets/tooltips { Tooltips }
 import ./sound/speaker { Speaker, WebSpeaker }
 import ./tower
@@ -6,6 +7,7 @@ import ./views/belfry { Belfry }
 import ./views/controls { ReleaseBar, Sliders }
 import ./views/notebook_chart { NotebookChart }
 import ./views/post { Post }
+import ./views/share { ShareButton }
 import ./views/status { Status }
 import ./views/timeline { Timeline }
 
@@ -19,6 +21,7 @@ view Page() {
     <header>
       <h1>"One Pull per Bell"</h1>
       <p class="tagline">"A bell and its clapper are two pendulums, and they seldom agree."</p>
+      <ShareButton/>
       <button class="ghost" on.click={tower.toggle_mute()}>
         <Icon name={if tower.is_muted { icons.volume_x } else { icons.volume_2 }}/>
         if tower.is_muted { "Unmute" } else { "Mute" }
@@ -33,5 +36,6 @@ view Page() {
     </div>
     <NotebookChart/>
     <Tooltips/>
+    <ToastList/>
   </main>
 }

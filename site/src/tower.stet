@@ -1,7 +1,7 @@
 // The state of the tower: the open request, how the bells are set, and the peal that's ringing or
 // was last rung.
 import storage
-import ./rules/bells { Bell, Height, Notch, Setting }
+import ./rules/bells { Bell, Height, Notch, Plan, Setting }
 import ./rules/motion { Frame }
 import ./rules/peal { Peal }
 import ./rules/progress { Progress }
@@ -49,6 +49,11 @@ pub fn choose(choice: Request?) {
   @latest = none
   @touched = none
   @request = choice
+}
+
+pub fn ring_for_pleasure(shared: Plan) {
+  choose(none)
+  @saved.change(it => it.set_plan(none, shared))
 }
 
 pub fn study(bell: Bell) { @touched = bell }

@@ -1,5 +1,4 @@
 import test_tabs { open_tab, wait }
-import ./rules/bells { Plan }
 import ./page_helpers { FakeSpeaker }
 
 with test_tabs, Speaker = FakeSpeaker {}

@@ -1,0 +1,25 @@
+import test_tabs { css, open_tab }
+import ../page_helpers { readings, set_bell }
+
+with test_tabs
+
+test "a copied link sets a friend's bells the same, and leaves their requests alone" {
+  tab = open_tab("/")
+  set_bell(tab, "Treble", 170, 13)
+  tab.click("Copy link")
+  address = tab.copied() else panic("nothing was copied")
+  expect address.starts_with("http") and address.ends_with("/?bells=170.13-110.4-50.12")
+
+  friend = open_tab("/?bells=170.13-110.4-50.12", browser: "friend")
+  expect friend.texts(css(".letter h3")) == ["Ring for pleasure"]
+  expect readings(friend) == "170° 84 cm 110° 60 cm 50° 120 cm"
+  expect friend.address() == "/"
+  friend.click("1. Seven o'clock")
+  expect readings(friend) == "70° 40 cm 110° 60 cm 50° 120 cm"
+}
+
+test "a damaged link says so, and opens the game as usual" {
+  tab = open_tab("/?bells=900.1-0.1")
+  expect tab.is_visible("That link's settings couldn't be read.")
+  expect tab.texts(css(".letter h3")) == ["Seven o'clock"]
+}
