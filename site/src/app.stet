@@ -1,10 +1,13 @@
+// The page as a whole: its parts, and its keys.
 import icons { Icon }
+import widgets/shortcuts { Command }
 import widgets/toasts { ToastList }
 import widgets/tooltips { Tooltips }
 import ./sound/speaker { Speaker, WebSpeaker }
 import ./tower
 import ./views/belfry { Belfry }
 import ./views/controls { ReleaseBar, Sliders }
+import ./views/help { Help }
 import ./views/notebook_chart { NotebookChart }
 import ./views/post { Post }
 import ./views/share { ShareButton }
@@ -16,17 +19,33 @@ with Speaker = WebSpeaker {}
 // No note is played but by a peal as it advances.
 claim never uses Speaker.strike except [tower.advance]
 
+type Shortcut = release | hurry | mute | help
+
+const commands: List<Command<Shortcut>> = [
+  Command { id: :release, label: "Release or catch the bells", keys: "r" },
+  Command { id: :hurry, label: "Hurry, or stop hurrying", keys: "h" },
+  Command { id: :mute, label: "Mute or unmute", keys: "m" },
+  Command { id: :help, label: "How it works", keys: "?" },
+]
+
+var listener = shortcuts.Listener()
+var shows_help = false
+
+fn press(event: KeyEvent) {
+  // A key that's held down would release and catch the bells over and over.
+  if event.repeat { return }
+  shortcut = @listener.press(event, commands) else return
+  match shortcut {
+    :release => tower.release_or_catch()
+    :hurry => tower.toggle_hurry()
+    :mute => tower.toggle_mute()
+    :help => @shows_help = true
+  }
+}
+
 view Page() {
-  <main class="dark">
-    <header>
-      <h1>"One Pull per Bell"</h1>
-      <p class="tagline">"A bell and its clapper are two pendulums, and they seldom agree."</p>
-      <ShareButton/>
-      <button class="ghost" on.click={tower.toggle_mute()}>
-        <Icon name={if tower.is_muted { icons.volume_x } else { icons.volume_2 }}/>
-        if tower.is_muted { "Unmute" } else { "Mute" }
-      </button>
-    </header>
+  <main class="dark" on.keydown={press(event)}>
+    <Masthead/>
     <div class="post-place"><Post/></div>
     <div class="tower">
       <Belfry/>
@@ -35,7 +54,28 @@ view Page() {
       <Timeline/>
     </div>
     <NotebookChart/>
+    if @shows_help {
+      <Help on.close={@shows_help = false}><shortcuts.Sheet commands={commands}/></Help>
+    }
     <Tooltips/>
     <ToastList/>
   </main>
+}
+
+view Masthead() {
+  live mute_label = if tower.is_muted { "Unmute" } else { "Mute" }
+
+  <header>
+    <h1>"One Pull per Bell"</h1>
+    <p class="tagline">"A bell and its clapper are two pendulums, and they seldom agree."</p>
+    <button class="ghost" aria-label="How it works" on.click={@shows_help = true}>
+      <Icon name={icons.book_open}/>
+      <span class="wide-only">"How it works"</span>
+    </button>
+    <ShareButton/>
+    <button class="ghost" aria-label={@mute_label} on.click={tower.toggle_mute()}>
+      <Icon name={if tower.is_muted { icons.volume_x } else { icons.volume_2 }}/>
+      <span class="wide-only">{@mute_label}</span>
+    </button>
+  </header>
 }

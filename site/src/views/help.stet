@@ -1,0 +1,30 @@
+// How the game works, in a dialog.
+import widgets/dialog
+
+pub view Help(on.close, children: view()) {
+  <dialog.Dialog class="help" aria-label="How it works" on.close={on.close()}>
+    <h2 tabindex="-1" autofocus>"How it works"</h2>
+    <p>
+      "Set how high each bell starts and how long its clapper is, and then let all three go. "
+      "That's your one pull. From there on, it's up to gravity."
+    </p>
+    <dl class="kinds">
+      <dt>"A long clapper"</dt>
+      <dd>"lags behind, and its bell catches it on each swing, which gives steady strokes."</dd>
+      <dt>"A short clapper"</dt>
+      <dd>"runs ahead. In a high bell it bounces and strikes again, with a doubled knock."</dd>
+      <dt>"Somewhere between,"</dt>
+      <dd>
+        "the two keep time and never meet. Cologne Cathedral's Kaiserglocke was hung in the 1870s, "
+        "and wouldn't ring for just that reason."
+      </dd>
+    </dl>
+    <p>
+      "A note sounds only when a clapper meets its bell, and a harder blow is louder. "
+      "A clapper that stays against the rim counts as one stroke. "
+      "A request is judged once the bells are still, from the strokes on the timeline."
+    </p>
+    children()
+    <button class="primary" on.click={on.close()}>"Back to the bells"</button>
+  </dialog.Dialog>
+}
