@@ -15,6 +15,8 @@
 
 html, body { background: var(--night); color: var(--cream) }
 
+h2 { font-family: var(--font-heading); letter-spacing: 0 }
+
 /* Each bell has one color, on its rope, its sliders and its strokes. */
 .bell-treble { --bell: #7fd6cb; @palette { color: #7fd6cb } }
 .bell-middle { --bell: #f4c465; @palette { color: #f4c465 } }

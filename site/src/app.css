@@ -4,7 +4,7 @@ header { grid-area: header; display: flex; align-items: center; gap: 4px }
 h1 { margin: 0; font-size: 1.7rem; font-weight: 500; white-space: nowrap }
 .tagline { flex: 1; margin: 4px 0 0 14px; color: var(--dim); font: italic 1.05rem var(--font-heading) }
 .post-place { grid-area: post }
-.tower { grid-area: tower; align-self: start; background: var(--panel); border: 1px solid var(--rule); border-radius: 14px; overflow: hidden }
+.tower { grid-area: tower; display: grid; grid-template-columns: minmax(0, 1fr); align-self: start; background: var(--panel); border: 1px solid var(--rule); border-radius: 14px; overflow: hidden }
 
 @media (max-width: 1080px) {
   main { grid-template: "header" "post" "tower" "notebook" / minmax(0, 1fr); gap: 14px; padding: 10px }

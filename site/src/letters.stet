@@ -17,7 +17,7 @@ pub fn letter(request: Request) -> Letter {
       title: "Knock, knock",
       plea: "My apprentice sleeps through any ordinary bell. He only ever wakes for a knock at the door.",
       from: "Hetty Crumb, the baker",
-      terms: "Three or more double knocks, where one bell strikes again within 0.4 s.",
+      terms: "Three or more double knocks, where one bell strikes again within 0.4 seconds.",
       hint: "A short clapper in a high bell bounces, and comes straight back.",
       thanks: "He's up, and he's answered the door three times.",
     }
@@ -25,7 +25,7 @@ pub fn letter(request: Request) -> Letter {
       title: "Fog on the river",
       plea: "I can't see my own oars. Give me the big bell, good and regular, and I'll row toward it.",
       from: "Old Tam, the ferryman",
-      terms: "Eight or more strokes from the Tenor alone. The waits between them may differ by 0.3 s at most.",
+      terms: "Eight or more strokes from the Tenor alone. The waits between them may differ by 0.3 seconds at most.",
       hint: "A long clapper lags behind its bell, and is caught once on each swing.",
       thanks: "Ashore, and dry from the knees up.",
     }
@@ -41,7 +41,7 @@ pub fn letter(request: Request) -> Letter {
       title: "Taking turns",
       plea: "My brother and I have argued for forty years, and always both at once. Do show him how it's done.",
       from: "Miss Augusta Pym",
-      terms: "Two bells alternate from start to finish, for six strokes or more, at least 0.1 s apart.",
+      terms: "Two bells alternate from start to finish, for six strokes or more, at least 0.1 seconds apart.",
       hint: "Try the Treble and the Tenor at about 80° or 90°, with short clappers. Their counts have to be within one of each other.",
       thanks: "He let me finish a sentence. I hardly knew what to say.",
     }
@@ -65,7 +65,7 @@ pub fn letter(request: Request) -> Letter {
       title: "The ghost in the tower",
       plea: "A haunting is good for trade. Let them think that it's all over, and then let it toll again.",
       from: "Jory, at the Three Tuns",
-      terms: "A silence of 5 s or more between one stroke and the next.",
+      terms: "A silence of five seconds or more between one stroke and the next.",
       hint: "Take one bell to the very top, with a clapper a little longer than its silent one.",
       thanks: "Four pints dropped, and not a room free until spring.",
     }
@@ -73,7 +73,7 @@ pub fn letter(request: Request) -> Letter {
       title: "Wedding rounds",
       plea: "We're to be married on Saturday. All we want is the bells from highest to lowest, once for each of us.",
       from: "Rosa and Wil",
-      terms: "Treble, Middle, Tenor, twice over and nothing more, at least 0.1 s apart.",
+      terms: "Treble, Middle, Tenor, twice over and nothing more, at least 0.1 seconds apart.",
       hint: "Find two strokes for each bell, with short clappers at about 60° or 70°. A shorter clapper speaks sooner.",
       thanks: "Everybody cried, even the sexton. There's cake on the stairs.",
     }

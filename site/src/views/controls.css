@@ -1,6 +1,6 @@
 .sliders { display: grid; grid-template-columns: repeat(3, 1fr) }
 .bell { display: grid; gap: 2px; padding: 0 18px 10px }
-h2 { margin: 0; font-size: 1.15rem; font-weight: 500; color: var(--bell) }
+h2 { margin: 0; font-size: 1.25rem; font-weight: 500; color: var(--bell) }
 .bell label { display: grid; grid-template-columns: 3.4rem 1fr 3.3rem; gap: 8px; align-items: center; margin: 0; font-weight: 400 }
 .bell label > * { grid-column: auto }
 .bell span { color: var(--dim) }
@@ -12,7 +12,8 @@ h2 { margin: 0; font-size: 1.15rem; font-weight: 500; color: var(--bell) }
 .hurry { flex: none; margin: 0 0 0 auto; color: var(--dim) }
 
 @media (max-width: 680px) {
-  .sliders { grid-template-columns: 1fr }
+  /* The sliders go last, so that the bells, the button and the timeline show together. */
+  .sliders { order: 1; grid-template-columns: 1fr }
   .bell { grid-template-columns: 3.8rem 1fr; align-items: center; padding: 6px 14px }
   h2 { grid-row: span 2 }
   .bell input { height: 30px }

@@ -1,6 +1,6 @@
 .notebook { grid-area: notebook; align-self: start; display: grid; gap: 6px; width: 100%; max-width: 440px; margin-inline: auto }
 header { display: flex; justify-content: space-between; align-items: center }
-h2 { margin: 0; font-size: 1.15rem; font-weight: 500 }
+h2 { margin: 0; font-size: 1.25rem; font-weight: 500 }
 .name { color: var(--bell) }
 .notebook :global([role=tabpanel]) { padding: 0; margin: 0 }
 p { margin: 0; color: var(--dim); font-size: .8rem }

@@ -69,6 +69,7 @@ view Chart(bell: Bell) {
   </svg>
 }
 
+// Picking a square is a short cut for a pointer. From a keyboard, the sliders do the same.
 view Square(bell: Bell, setting: Setting) {
   live count = tower.notebook.count(bell, setting)
   live is_allowed = setting.height >= tower.lowest
@@ -76,6 +77,7 @@ view Square(bell: Bell, setting: Setting) {
 
   <g
     class="square"
+    role="presentation"
     class.barred={not @is_allowed}
     transform="translate({left(setting.notch)} {top(setting.height)})"
     data-tip={if @count is some(count) { "{@name}: {stroke_count(count)}" } else { @name }}

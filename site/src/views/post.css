@@ -1,6 +1,6 @@
 .post { display: grid; gap: 8px; min-width: 0 }
 header { display: flex; justify-content: space-between; align-items: baseline }
-h2 { margin: 0; font-size: 1.15rem; font-weight: 500 }
+h2 { margin: 0; font-size: 1.25rem; font-weight: 500 }
 .score { color: var(--dim) }
 
 .post :global([role=tablist]) { display: grid; grid-template-columns: repeat(10, 1fr); gap: 2px; padding: 0; margin: 0; border: 0; box-shadow: none; overflow: visible }

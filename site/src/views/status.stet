@@ -5,8 +5,7 @@ import ../words { explain, stroke_count }
 fn sentence() -> Text {
   if tower.is_ringing { return "Listen…" }
   if tower.plan.is_all_down() { return "Raise at least one bell." }
-  ringing =
-    tower.latest else return "Drag a bell, its rope or its clapper, and then let go of all three."
+  ringing = tower.latest else return "Drag a bell, its rope or its clapper, and then release."
   count = stroke_count(tower.heard.size)
   match tower.verdict {
     :met => "Just what was asked for!"

@@ -15,3 +15,8 @@ polyline { fill: none; stroke: var(--bell); opacity: .35; vector-effect: non-sca
 .playhead { stroke: var(--cream); stroke-width: 1.5 }
 
 .waiting { position: absolute; inset: 10px 26px 26px 7.5rem; display: grid; place-items: center; margin: 0; color: var(--dim); text-align: center }
+
+@media (max-width: 680px) {
+  .timeline { grid-template-columns: 4.6rem 1fr; padding-inline: 14px 18px }
+  circle { scale: .6; transform-box: fill-box; transform-origin: center }
+}
