@@ -120,6 +120,13 @@ pub fn toggle_mute() {
 
 pub fn toggle_hurry() { @is_hurried = not @is_hurried }
 
+// Another tab may change the saved plan at any time, but a peal keeps the clappers that it began
+// with.
+pub fn notch(bell: Bell) -> Notch {
+  if @is_ringing and @latest is some(ringing) { return ringing.peal.plan.of(bell).notch }
+  @plan.of(bell).notch
+}
+
 // Where a bell and its clapper are now: swinging, or else held ready at their height.
 pub fn frame(bell: Bell) -> Frame {
   if @is_ringing and @latest is some(ringing) { return ringing.peal.frame(bell, ringing.elapsed) }

@@ -56,7 +56,7 @@ pub view Belfry() {
     for bell in Bell.all {
       <HungBell
         bell={bell}
-        notch={tower.plan.of(bell).notch}
+        notch={tower.notch(bell)}
         frame={tower.frame(bell)}
         is_held={not tower.is_ringing}
       >
@@ -72,7 +72,7 @@ view Sparks(bell: Bell) {
   if tower.is_ringing and tower.latest is some(ringing) {
     for stroke in @fresh key stroke.at {
       <Spark
-        notch={ringing.peal.plan.of(bell).notch}
+        notch={tower.notch(bell)}
         lean={ringing.peal.frame(bell, stroke.at).lean}
         loudness={stroke.loudness}
         age={F64(tower.elapsed - stroke.at) / F64(spark_life)}

@@ -52,3 +52,13 @@ test "a peal waits while its tab is hidden" {
   wait(100ms)
   expect tab.is_visible("Catch the bells") and Speaker.strike.calls.size == 3
 }
+
+test "another tab's sliders don't change a clapper that's swinging" {
+  (tab, other) = (open_tab("/"), open_tab("/"))
+  tab.click("Release the bells")
+  other.type("Tenor clapper", "1")
+  wait(1s)
+  expect tab.attribute(css(".bell-tenor .ball"), "cy") == "20"
+  tab.click("Catch the bells")
+  expect tab.attribute(css(".bell-tenor .ball"), "cy") == "9"
+}

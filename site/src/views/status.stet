@@ -17,7 +17,9 @@ fn sentence() -> Text {
 }
 
 pub view Status() {
-  <p role="status" class.met={tower.verdict == :met} class.missed={tower.verdict is :missed(_)}>
+  live verdict = if tower.plan.is_all_down() { none } else { tower.verdict }
+
+  <p role="status" class.met={@verdict == :met} class.missed={@verdict is :missed(_)}>
     {sentence()}
   </p>
 }
