@@ -45,13 +45,18 @@ view BellSliders(bell: Bell) {
   </div>
 }
 
+// The second half of a double click mustn't catch the bells that the first half let go.
+fn press(event: PointerEvent) {
+  if event.click_count != 2 or not tower.is_ringing { tower.release_or_catch() }
+}
+
 pub view ReleaseBar(children: view()) {
   <div class="release-bar">
     <button
       class="release"
       class.primary={not tower.is_ringing}
       disabled={not tower.is_ringing and tower.plan.is_all_down()}
-      on.click={tower.release_or_catch()}
+      on.click={press(event)}
     >
       <Icon name={if tower.is_ringing { icons.hand } else { icons.bell_ring }}/>
       if tower.is_ringing { "Catch the bells" } else { "Release the bells" }

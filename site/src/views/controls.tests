@@ -62,3 +62,10 @@ test "another tab's sliders don't change a clapper that's swinging" {
   tab.click("Catch the bells")
   expect tab.attribute(css(".bell-tenor .ball"), "cy") == "9"
 }
+
+test "a double click releases the bells, and doesn't catch them again" {
+  tab = open_tab("/")
+  tab.double_click(css(".release"))
+  wait(1s)
+  expect tab.is_visible("Catch the bells") and Speaker.strike.calls.size == 2
+}
