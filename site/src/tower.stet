@@ -65,7 +65,7 @@ pub fn set_notch(bell: Bell, notch: Notch) { adjust(bell, Setting { ..@plan.of(b
 // Each bell gets one pull, so a change can't steer a peal. It ends it.
 pub fn adjust(bell: Bell, setting: Setting) {
   var changed = copy @plan
-  changed.set(bell, Setting { ..setting, height: max(setting.height, @lowest) })
+  changed.set(bell, setting)
   if changed == @plan { return }
   catch_bells()
   study(bell)

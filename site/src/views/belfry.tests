@@ -93,3 +93,23 @@ test "a release takes the rope out of the hand that holds it" {
   tab.point_at(belfry, 96.0, 330.0)
   expect readings(tab) == "70° 40 cm 110° 60 cm 50° 120 cm" and tab.is_visible("Catch the bells")
 }
+
+test "a change of request does too" {
+  (tab, belfry) = (open_tab("/"), role(:img, "The belfry"))
+  tab.point_at(belfry, 96.0, 270.0)
+  tab.pointer_down()
+  tab.press_in("1. Seven o'clock", "right")
+  tab.point_at(belfry, 96.0, 330.0)
+  expect readings(tab) == "110° 44 cm 0° 65 cm 0° 78 cm"
+}
+
+test "the rope's grip follows the pointer, but can't take a bell below what's asked" {
+  tab = open_tab("/")
+  tab.click("4. The baby's asleep")
+  before = number_in(tab, ".bell-treble .sally", "style", "translate: 0px", "px")
+  drag(tab, (96.0, 270.0), (96.0, 298.0))
+  after = number_in(tab, ".bell-treble .sally", "style", "translate: 0px", "px")
+  expect (after - before).is_near(28.0, 0.01)
+  drag(tab, (96.0, 298.0), (96.0, 180.0))
+  expect drawn_angle(tab, "treble") == 90.0
+}

@@ -91,7 +91,7 @@ view Clapper(notch: Notch, degrees: F64) {
 
 // A flash where the ball met the bell, as large as the stroke was loud. `age` runs from 0 to 1.
 pub view Spark(notch: Notch, lean: Lean, loudness: Loudness, age: F64) {
-  <g transform="translate(0 {hinge_depth}) rotate({F64(-lean) / 100.0})">
+  <g class="blow" transform="translate(0 {hinge_depth}) rotate({F64(-lean) / 100.0})">
     <circle
       class="spark"
       cx={F64(lean).sign() * ball_radius}

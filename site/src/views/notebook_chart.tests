@@ -39,6 +39,8 @@ test "picking a square sets the bell that was last touched" {
   tab.type("Middle height", "30")
   tab.click(css(`.square[data-tip="140°, 95 cm"]`))
   expect readings(tab) == "70° 40 cm 140° 95 cm 50° 120 cm"
+  expect tab.texts(css(".foot")) == ["45 cm", "60 cm", "75 cm", "90 cm", "105 cm"]
+  expect tab.attribute(css(".side", text: "150°"), "y") == "41"
   expect tab.attribute(css(".current"), "x") == "256"
     and tab.attribute(css(".current"), "y") == "45"
 }

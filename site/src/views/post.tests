@@ -113,3 +113,11 @@ test "the game can be played with damaged or full storage" {
   ring_to_the_end(tab)
   expect score(tab) == "1 of 9 done"
 }
+
+test "each request lights its own house" {
+  tab = open_tab("/")
+  tab.click("9. Wedding rounds")
+  set_plan(tab, solution(:wedding))
+  ring_to_the_end(tab)
+  expect tab.attribute(css(".house.lit"), "transform") == "translate(868 348)"
+}

@@ -60,4 +60,21 @@ test "a bell sparks when it's struck, and not before" {
   expect tab.count(css(".bell-tenor .spark")) == 0
   wait(600ms)
   expect tab.count(css(".bell-tenor .spark")) == 1
+
+  // It's on the side where the clapper is.
+  side = number_in(tab, ".bell-tenor .clapper", "transform", "rotate(", ")").sign()
+  expect number_in(tab, ".bell-tenor .blow", "transform", "rotate(", ")") == side * 28.0
+}
+
+test "the playhead keeps time, and the thread joins each stroke to the next" {
+  tab = open_tab("/")
+  tab.click("Release the bells")
+  wait(1500ms)
+  playhead = tab.attribute(css(".playhead"), "x1")?.replace("%", "").to_float() else 0.0
+  expect playhead.is_near(10.0, 0.3)
+
+  // The Treble's second stroke is followed by the Middle's first.
+  thread = css(`.thread[y2="60"]`)
+  expect ["x1", "y1", "x2"].map(name => tab.attribute(thread, name) else "")
+    == ["{88300.0 / 15000.0}%", "20", "8.26%"]
 }
