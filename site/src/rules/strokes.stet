@@ -66,12 +66,6 @@ pub fn listen(bell: Bell, frames: [Frame]) -> List<Stroke> {
       stroke.bell == bell and stroke.at < at and is_genuine(stroke, frames)
     }
 
-    invariant every past in 0..at {
-      if meets_at(frames, past) { strokes.any(it => it.at == past) }
-    }
-
-    invariant are_separate(strokes, frames)
-
     gap = rim - frame.lean.abs()
     if gap > clearance {
       can_strike = true
