@@ -49,6 +49,7 @@ type Pendulums { angle: F64, spin: F64 = 0.0, lean: F64 = 0.0, lean_spin: F64 = 
 // the bell until the release, so it starts there.
 pub fn swing(bell: Bell, setting: Setting) -> List<Frame> {
   claim 1 <= result.size <= longest_swing
+  claim identical(result[0].angle, F64(setting.height).to_radians().to_degrees())
 
   build = Build.of(bell, setting)
   var state = Pendulums { angle: F64(setting.height).to_radians() }

@@ -21,6 +21,8 @@ pub type Peal {
   // The milliseconds until the last bell is still.
   pub readonly length: Size,
 }
+  // Each bell swings as itself, from its own setting.
+  claim every bell: Bell { identical(@swings.of(bell), swing(bell, @plan.of(bell))[..]) }
   // The strokes are the meetings of clappers and bells: all of them, once each, and in order.
   claim every stroke in @strokes { is_genuine(stroke, @swings.of(stroke.bell)) }
   claim every bell: Bell {
@@ -33,7 +35,9 @@ pub type Peal {
       @strokes[earlier].at <= @strokes[later].at and @strokes[earlier] != @strokes[later]
     }
   }
+  // It lasts just as long as its longest swing.
   claim every bell: Bell { @swings.of(bell).size <= @length }
+  claim any bell: Bell { @swings.of(bell).size == @length }
 
 pub fn Peal.new(plan: Plan) -> Peal {
   claim result.plan == plan
@@ -53,5 +57,22 @@ pub fn Peal.new(plan: Plan) -> Peal {
 
 // Where a bell and its clapper are at a moment. Once they've stopped, they hang straight down.
 pub fn Peal.frame(self, bell: Bell, at: Size) -> Frame {
+  // The picture is drawn from the same frames that the strokes were found in.
+  claim if at < @swings.of(bell).size { identical(result, @swings.of(bell)[at]) }
+
   @swings.of(bell).get(at) else Frame { angle: 0.0, lean: 0, speed: 0 }
+}
+
+// What a listener would notice if a peal went wrong. The rim is at 28°, and these use none of the
+// definitions in strokes.stet, so a slip there can't hide one here.
+pub proof fn no_false_strokes(peal: Peal, first: Stroke, second: Stroke) {
+  require peal.strokes.has(first), peal.strokes.has(second)
+
+  // No stroke sounds while the picture shows its clapper off the rim.
+  claim peal.frame(first.bell, first.at).lean.abs() == 2800
+
+  // One rest never gives two strokes: between them, the clapper was over 2° from the rim.
+  claim if first.bell == second.bell and first.at < second.at {
+    any at in first.at..second.at { peal.swings.of(first.bell)[at].lean.abs() < 2600 }
+  }
 }

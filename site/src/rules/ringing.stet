@@ -13,7 +13,8 @@ pub type Ringing {
   claim every i, stroke in @peal.strokes { (i < @heard_count) == (stroke.at < @elapsed) }
 
 pub fn Ringing.new(take peal: Peal) -> Ringing {
-  claim result.heard().is_empty()
+  claim identical(result.peal, Frozen.of(peal))
+  claim result.elapsed == 0 and result.heard().is_empty()
 
   Ringing { peal: Frozen.of(peal) }
 }
