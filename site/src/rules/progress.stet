@@ -13,16 +13,20 @@ pub type Progress {
   plans: Map<Text, Plan> = Map(),
   pub readonly notebook: Notebook = Notebook(),
 }
+  // Nothing earns or loses a request but a peal that's recorded.
+  claim every method except [record] { @met == old @met }
 
 pub Progress is Json
 
-pub fn Progress.new() -> Progress { Progress {} }
+pub fn Progress.new() -> Progress {
+  claim result.met.is_empty()
+
+  Progress {}
+}
 
 pub fn Progress.plan(self, request: Request?) -> Plan {
   // Silence can't be had by leaving a bell down, whatever was saved.
-  claim if request is some(asked) {
-    every bell: Bell { result.of(bell).height >= asked.lowest }
-  }
+  claim if request is some(asked) { asked.allows(result) }
 
   var plan = @plans.get(key(request)) else opening(request)
   if request is some(asked) {
@@ -37,11 +41,14 @@ pub fn Progress.plan(self, request: Request?) -> Plan {
 pub fn Progress.set_plan(edit self, request: Request?, plan: Plan) { @plans[key(request)] = plan }
 
 pub fn Progress.record(edit self, request: Request?, ringing: Ringing) {
-  // A request is earned only by a peal that meets it and has rung to its end, and is never lost.
+  // A request is earned by a peal that was rung for it and satisfies it, and is never lost.
   claim every other: Request {
-    @met.has(other)
-      == ((old @met).has(other)
-        or (request == other and ringing.is_over() and is_met(other, ringing.peal.strokes)))
+    @met.has(other) == ((old @met).has(other) or (request == other and satisfies(other, ringing)))
+  }
+
+  // Nobody is thanked for silence who hardly swung a bell, or who made a sound.
+  claim if @met.has(:hush) and not (old @met).has(:hush) {
+    ringing.peal.strokes.is_empty() and every bell: Bell { ringing.peal.plan.of(bell).height >= 90 }
   }
 
   @notebook.record(ringing)
@@ -55,12 +62,17 @@ pub fn Progress.next_request(self, after: Request?) -> Request? {
   open.first_where(request => after is some(last) and Int(request) > Int(last)) else open.first()
 }
 
-// There's no verdict until the bells are still, since one more stroke could change it.
-pub fn verdict(request: Request, ringing: Ringing) -> Verdict? {
-  claim (result is none) == not ringing.is_over()
-  claim (result == :met) == (ringing.is_over() and is_met(request, ringing.peal.strokes))
+spec fn satisfies(request: Request, ringing: Ringing) -> Bool {
+  ringing.is_over() and request.allows(ringing.peal.plan) and is_met(request, ringing.peal.strokes)
+}
 
-  if not ringing.is_over() { return none }
+// There's no verdict until the bells are still, since one more stroke could change it. Nor is there
+// one on bells that started lower than the request allows.
+pub fn verdict(request: Request, ringing: Ringing) -> Verdict? {
+  claim (result is none) == not (ringing.is_over() and request.allows(ringing.peal.plan))
+  claim (result == :met) == satisfies(request, ringing)
+
+  if not ringing.is_over() or not request.allows(ringing.peal.plan) { return none }
   judge(request, ringing.heard())
 }
 

@@ -29,6 +29,24 @@ test "a request is earned once, only by its own peal, and outlasts a later miss"
   }
 }
 
+test "silence earns nothing if any one bell started below 90 degrees" {
+  (bell, low) = (each(Bell.treble, Bell.middle, Bell.tenor), each(0, 10))
+  var plan = solution(:hush), progress = Progress()
+  plan.set(bell, Setting { ..plan.of(bell), height: low })
+  ringing = rung(plan)
+  progress.record(:hush, ringing)
+  expect ringing.peal.strokes.is_empty() and progress.met.is_empty()
+  expect verdict(:hush, ringing) is none
+}
+
+test "silence counts from 90 degrees, and not from 80" {
+  (height, met) = each((80, 0), (90, 1))
+  var progress = Progress()
+  ringing = rung(Plan { ..solution(:hush), middle: Setting { height, notch: 6 } })
+  progress.record(:hush, ringing)
+  expect ringing.peal.strokes.is_empty() and progress.met.size == met
+}
+
 test "each request keeps its own plan" {
   var progress = Progress()
   progress.set_plan(:duet, solution(:duet))

@@ -1,9 +1,9 @@
 // What the village asks for, and just what it takes to satisfy each request.
 import json { Json }
-import ./bells { Bell, Height }
+import ./bells { Bell, Height, Plan }
 import ./strokes { Stroke }
 
-// `lowest` is how high each bell has to start. It limits the controls, and is no part of judging.
+// `lowest` is how high each bell has to start. It limits the controls, and which peals are judged.
 pub table Request | lowest: Height {
   seven           | 0
   knocks          | 0
@@ -17,6 +17,13 @@ pub table Request | lowest: Height {
 }
 
 pub Request is Json
+
+pub fn Request.allows(self, plan: Plan) -> Bool {
+  claim result
+    == (self != :hush or min(plan.treble.height, min(plan.middle.height, plan.tenor.height)) >= 90)
+
+  Bell.all.all(bell => plan.of(bell).height >= @lowest)
+}
 
 // The milliseconds between a stroke and the one before it.
 pub spec fn wait_before(strokes: [Stroke], i: Int) -> Int { strokes[i].at - strokes[i - 1].at }

@@ -54,6 +54,18 @@ test "a silent peal can't be carried over to the request for silence" {
   expect score(tab) == "0 of 9 done" and status(tab).starts_with("Drag a bell")
 }
 
+test "a peal that was rung for pleasure isn't judged by the request that's opened next" {
+  tab = open_tab("/")
+  tab.click("Ring for pleasure")
+  set_plan(tab, solution(:seven))
+  tab.set_frame_rate(5)
+  tab.click("Release the bells")
+  wait(each(1s, 20s))
+  tab.click("1. Seven o'clock")
+  wait(20s)
+  expect score(tab) == "0 of 9 done" and status(tab).starts_with("Drag a bell")
+}
+
 test "no bell goes below 90 degrees while the baby sleeps" {
   tab = open_tab("/")
   tab.click("4. The baby's asleep")
