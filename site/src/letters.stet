@@ -1,4 +1,5 @@
-// The villagers' letters. Each one's `terms` say in words what rules/requests.stet says exactly.
+// The villagers' letters. Each one's `terms` say in words what rules/requests.stet says exactly,
+// and letters.tests reads them back to check that they agree.
 import ./rules/requests { Request }
 
 pub data Letter { title: Text, plea: Text, from: Text, terms: Text, hint: Text, thanks: Text }

@@ -25,6 +25,7 @@ test "the whole village can be satisfied, one letter after another" {
   tab.click("Hurry")
   for request in Request.all {
     expect tab.texts(css(".letter h3")) == [letter(request).title]
+    expect tab.texts(css(".terms")) == [letter(request).terms]
     set_plan(tab, solution(request))
     ring_to_the_end(tab)
     if request != :wedding { tab.click("Next request") }

@@ -1,0 +1,166 @@
+// Holds each letter's terms to the judge. A test reads the numbers and the bells out of the letter,
+// and rings strokes that just meet them and just miss them. If the words around those change, the
+// test stops, so that someone checks that it still tries what they say.
+import ./rules/bells { Bell, Plan, Setting, height_step }
+import ./rules/judge { judge }
+import ./rules/strokes { Loudness, Stroke }
+
+// What a letter's terms have at each "_" of the wording.
+fn blanks(request: Request, wording: Str) -> List<Text> {
+  (terms, pieces) = (letter(request).terms, wording.split('_').list())
+  var found = List<Text>()
+  var rest = terms.strip_prefix(pieces[0]) else panic("“{terms}” isn't “{wording}”")
+  for piece in pieces[1..] {
+    (blank, some(following)) = rest.cut_text(piece) else panic("“{terms}” isn't “{wording}”")
+    found.push(blank.lower_ascii())
+    rest = following
+  }
+
+  expect rest == ""
+  found
+}
+
+fn number(word: Str) -> Int {
+  names = "zero one two three four five six seven eight nine ten eleven twelve".words().list()
+  names.find(word) else word.to_int() else panic("“{word}” isn't a number")
+}
+
+fn milliseconds(word: Str) -> Int {
+  seconds = word.to_float() else F64(number(word))
+  (seconds * 1000.0).round().to_int() else panic("“{word}” isn't a time")
+}
+
+fn bell_named(word: Str) -> Bell {
+  Bell.all.first_where(bell => bell.title.lower_ascii() == word) else panic("“{word}” isn't a bell")
+}
+
+// The bells speak in turn, round and round. The waits go round in the same way.
+fn rung(count: Int, bells: [Bell], waits: [Int] = [1000], loudness: Loudness = 50) -> List<Stroke> {
+  var strokes = List<Stroke>(), at = 500
+  for i in 0..count {
+    strokes.push(Stroke { bell: bells[i % bells.size], at, loudness })
+    at += waits[i % waits.size]
+  }
+
+  strokes
+}
+
+fn meets(request: Request, strokes: [Stroke]) -> Bool { judge(request, strokes) == :met }
+
+test "the sexton gets the count that he asks for" {
+  wanted = number(blanks(:seven, "Exactly _ strokes in all, from any bells.")[0])
+  for count in 0..30 {
+    for bells in Bell.all.map(bell => [bell].list()) + [Bell.all] {
+      expect meets(:seven, rung(count, bells)) == (count == wanted)
+    }
+  }
+}
+
+test "the baker gets the knocks that she asks for" {
+  said = blanks(:knocks, "_ or more double knocks, where one bell strikes again within _ seconds.")
+  (least, within) = (number(said[0]), milliseconds(said[1]))
+  for pairs in 0..10 {
+    for bell in Bell.all {
+      expect meets(:knocks, rung(2 * pairs, [bell], waits: [within, 3000])) == (pairs >= least)
+      expect not meets(:knocks, rung(2 * pairs, [bell], waits: [within + 1, 3000]))
+    }
+
+    expect not meets(:knocks, rung(2 * pairs, [:treble, :tenor], waits: [within, 3000]))
+  }
+}
+
+test "the ferryman gets the bell and the beat that he asks for" {
+  said = blanks(
+    :steady,
+    "_ or more strokes from the _ alone. The waits between them may differ by _ seconds at most.",
+  )
+  (least, wanted, leeway) = (number(said[0]), bell_named(said[1]), milliseconds(said[2]))
+  for count in 0..30 {
+    for bell in Bell.all {
+      expect meets(:steady, rung(count, [bell], waits: [900, 900 + leeway]))
+        == (count >= least and bell == wanted)
+      if bell != wanted {
+        expect not meets(:steady, rung(count, [wanted, wanted, bell]))
+      }
+    }
+
+    // Each wait is near its neighbors, but the first is too far from the third.
+    expect not meets(:steady, rung(count, [wanted], waits: [900, 1000, 901 + leeway, 1000]))
+  }
+}
+
+test "the mother gets the silence and the height that she asks for" {
+  said = blanks(:hush, "Not one stroke, though every bell starts at _° or higher.")
+  lowest = Setting { height: number(said[0]), notch: 1 }
+  expect meets(:hush, []) and Request.hush.allows(Plan(lowest, lowest, lowest))
+  for bell in Bell.all {
+    expect not meets(:hush, rung(1, [bell], loudness: 1))
+    var plan = Plan(lowest, lowest, lowest)
+    plan.set(bell, Setting { ..lowest, height: lowest.height - height_step })
+    expect not Request.hush.allows(plan)
+  }
+}
+
+test "no other request has a height that its letter keeps quiet about" (request: Request) {
+  expect (request.lowest > 0) == letter(request).terms.contains("°")
+}
+
+test "Miss Pym gets the turns that she asks for" {
+  said = blanks(
+    :duet,
+    "Two bells alternate from start to finish, for _ strokes or more, at least _ seconds apart.",
+  )
+  (least, apart) = (number(said[0]), milliseconds(said[1]))
+  (first, second) = (each(0..3), each(0..3))
+  pair = [Bell.all[first], Bell.all[second]]
+  for count in 0..30 {
+    expect meets(:duet, rung(count, pair, waits: [apart])) == (count >= least and first != second)
+    expect not meets(:duet, rung(count, pair, waits: [apart, apart - 1]))
+    expect not meets(:duet, rung(count, Bell.all))
+  }
+
+  expect not meets(:duet, rung(least + 1, rung(least, pair).map(it => it.bell) + [pair[1]]))
+}
+
+test "the teacher gets the shares that she asks for" {
+  share = number(blanks(:noon, "Exactly _ strokes from each of the three bells.")[0])
+  around = [share - 1, share, share + 1]
+  counts = [around[each(0..3)], around[each(0..3)], around[each(0..3)]]
+  bells = Bell.all.flat_map(bell => List.filled(counts[Int(bell)], bell))
+  expect meets(:noon, rung(bells.size, bells)) == counts.all(count => count == share)
+}
+
+test "the beekeeper gets the softness that he asks for" {
+  said = blanks(:gentle, "_ or more strokes, and none with a loudness over _.")
+  (least, limit) = (number(said[0]), number(said[1]))
+  for count in 0..30 {
+    soft = rung(count, Bell.all, loudness: limit)
+    expect meets(:gentle, soft) == (count >= least)
+    for i in 0..count {
+      var spoiled = copy soft
+      spoiled[i].loudness += 1
+      expect not meets(:gentle, spoiled)
+    }
+  }
+}
+
+test "the innkeeper gets the pause that he asks for" {
+  said = blanks(:ghost, "A silence of _ seconds or more between one stroke and the next.")
+  for wait in [milliseconds(said[0]) - 1, milliseconds(said[0]), 19_000] {
+    is_long = wait >= milliseconds(said[0])
+    expect meets(:ghost, rung(2, [:tenor], waits: [wait])) == is_long
+    expect meets(:ghost, rung(4, Bell.all, waits: [300, wait])) == is_long
+  }
+}
+
+test "the couple get the rounds that they ask for" {
+  said = blanks(:wedding, "_, _, _, twice over and nothing more, at least _ seconds apart.")
+  (round, apart) = (said[..3].map(word => bell_named(word)), milliseconds(said[3]))
+  order = [Bell.all[each(0..3)], Bell.all[each(0..3)], Bell.all[each(0..3)]].list()
+  for count in 0..13 {
+    expect meets(:wedding, rung(count, order, waits: [apart])) == (count == 6 and order == round)
+    expect not meets(:wedding, rung(count, order, waits: [apart, apart - 1]))
+  }
+
+  expect meets(:wedding, rung(6, round + order)) == (order == round)
+}
