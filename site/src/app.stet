@@ -3,6 +3,8 @@ import icons { Icon }
 import widgets/shortcuts { Command }
 import widgets/toasts { ToastList }
 import widgets/tooltips { Tooltips }
+import ./rules/ringing { Ringing }
+import ./sound/playback
 import ./sound/speaker { Speaker, WebSpeaker }
 import ./tower
 import ./views/belfry { Belfry }
@@ -16,8 +18,9 @@ import ./views/timeline { Timeline }
 
 with Speaker = WebSpeaker {}
 
-// No note is played but by a peal as it advances.
-claim never uses Speaker.strike except [tower.advance]
+// No note is played but by a peal as it advances, and no peal advances unheard.
+claim never uses Speaker.strike except [playback.advance]
+claim never uses Ringing.advance except [playback.advance]
 
 type Shortcut = release | hurry | mute | help
 

@@ -8,14 +8,11 @@ import ./rules/progress { Progress }
 import ./rules/requests { Request }
 import ./rules/ringing { Ringing }
 import ./rules/strokes { Stroke }
+import ./sound/playback { Pace }
 import ./sound/speaker { Speaker }
 
 // A hidden tab gets no frames, so a longer gap than this many milliseconds counts as a pause.
 const longest_frame = 250.0
-
-// A frame finds each stroke a little late. So all are played this many seconds after their moments,
-// which keeps the rhythm exact.
-const sound_lag = 0.035
 
 live saved = storage.slot("one-pull-per-bell", Progress())
 pub live met = @saved.value.met
@@ -35,7 +32,7 @@ pub live studied = @touched else Bell.all.first_where(it => @plan.of(it).height 
 pub var latest: Ringing? = none
 pub var is_muted = false
 pub var is_hurried = false
-live pace = if @is_hurried { 3 } else { 1 }
+live pace: Pace = if @is_hurried { 3 } else { 1 }
 pub live is_ringing = release.running
 pub live elapsed: Size = @latest?.elapsed else 0
 pub live heard: List<Stroke> = if @latest is some(ringing) { ringing.heard() } else { [] }
@@ -100,12 +97,7 @@ action release() {
 }
 
 fn advance(milliseconds: Size) {
-  if edit @latest is some(ringing) {
-    for stroke in ringing.advance(milliseconds) {
-      lateness = F64(ringing.elapsed - stroke.at) / F64(@pace) / 1000.0
-      Speaker.strike(stroke.bell, stroke.loudness, max(sound_lag - lateness, 0.0))
-    }
-  }
+  if edit @latest is some(ringing) { playback.advance(edit ringing, milliseconds, @pace) }
 }
 
 fn record() {
