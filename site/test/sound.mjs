@@ -1,0 +1,111 @@
+#!/usr/bin/env node
+// Listens to the built page: what it sends to the loudspeakers, after all of its Web Audio.
+import assert from "node:assert/strict";
+import { after, test } from "node:test";
+import { startBrowser } from "./browser.mjs";
+import { blows, part, peak, pitches, strength } from "./hearing.mjs";
+
+const browser = await startBrowser(process.env.SITE);
+after(() => browser.stop());
+
+// Plans are written as in a link: each bell's height and clapper.
+const open = (plan) => browser.open(`/?bells=${plan}`);
+const rounds = "70.3-80.3-80.4";
+
+// The strokes on the timeline, which the page's own tests hold to the peal's.
+async function drawn(tab) {
+  const tips = await tab.run(() =>
+    [...document.querySelectorAll(".stroke")].map((dot) => dot.dataset.tip),
+  );
+
+  return tips.map((tip) => {
+    const [, bell, seconds, loudness] = tip.match(/: (\w+) at (.+) s, loudness (\d+)/);
+    return { bell, at: seconds * 1000, loudness: Number(loudness) };
+  });
+}
+
+async function ring(plan, milliseconds, ...firstClicks) {
+  const tab = await open(plan);
+  for (const label of [...firstClicks, "Release the bells"]) await tab.click(label);
+  await tab.wait(milliseconds);
+  return { strokes: await drawn(tab), sound: await tab.finish() };
+}
+
+// There's one blow for each stroke and no other, from the same bell. They all follow their strokes
+// by the same short time, so the rhythm is the peal's.
+function assertSounded(sound, strokes, pace = 1) {
+  const heard = blows(sound);
+  assert.deepEqual(heard.map((it) => it.bell), strokes.map((it) => it.bell));
+  const lags = heard.map((blow, i) => blow.at - strokes[i].at / pace);
+  assert(lags.every((lag) => 0 <= lag && lag <= 70), `late by ${lags} ms`);
+  assert(Math.max(...lags) - Math.min(...lags) <= 2, `unevenly late, by ${lags} ms`);
+}
+
+test("each stroke sounds once, on its own bell, at its moment", async () => {
+  const { strokes, sound } = await ring(rounds, 15_000);
+  assert.equal(strokes.length, 6);
+  assertSounded(sound, strokes);
+  assert.equal(peak(part(sound, 0, Math.floor(strokes[0].at))), 0);
+});
+
+test("a hurried peal has the same blows, three times as fast", async () => {
+  const { strokes, sound } = await ring("70.2-110.4-0.1", 5000, "Hurry");
+  assert.equal(strokes.length, 8);
+  assertSounded(sound, strokes, 3);
+});
+
+test("a clapper that knocks twice and then rests on the rim sounds just those knocks", async () => {
+  const { strokes, sound } = await ring("0.1-0.1-170.1", 19_000);
+  assert.equal(strokes.length, 15);
+  assertSounded(sound, strokes);
+});
+
+test("bells that swing without a stroke make no sound at all", async () => {
+  const { strokes, sound } = await ring("100.8-90.6-100.7", 15_000);
+  assert.deepEqual(strokes, []);
+  assert.equal(peak(sound), 0);
+});
+
+test("each bell sounds at its own pitch, from where it hangs, and rings on", async () => {
+  for (const [plan, bell, side] of [
+    ["50.2-0.1-0.1", "Treble", -1],
+    ["0.1-50.1-0.1", "Middle", 0],
+    ["0.1-0.1-50.2", "Tenor", 1],
+  ]) {
+    const { sound } = await ring(plan, 4000);
+    const [{ at }] = blows(sound);
+    const octave = (ratio) => strength(part(sound, at, at + 200), 2 * pitches[bell] * ratio);
+    assert(octave(1) > 5 * Math.max(octave(0.97), octave(1.03)), `${bell} is out of tune`);
+
+    const { left, right } = part(sound, at, at + 20);
+    const balance = peak({ left: right, right }) / peak({ left, right: left });
+    assert.equal(Math.round(Math.log2(balance)), side, `${bell} is on the wrong side`);
+    assert(peak(part(sound, at + 2000)) > 0.005, `${bell} was cut short`);
+  }
+});
+
+test("a harder blow is louder and brighter, and even a faint one can be heard", async () => {
+  const heard = [];
+  for (const tenor of ["70.6", "40.3", "50.1", "160.13"]) {
+    const { strokes, sound } = await ring(`0.1-0.1-${tenor}`, 4200);
+    const [{ at }] = blows(sound);
+    const note = part(sound, at, at + 100);
+
+    // The strike note is too low to be dulled, so it shows the volume alone.
+    const volume = strength(note, pitches.Tenor);
+    const brightness = strength(note, 14.7 * pitches.Tenor) / volume;
+    heard.push({ loudness: strokes[0].loudness, volume, brightness, peak: peak(note) });
+  }
+
+  assert.deepEqual(heard.map((it) => it.loudness), [3, 13, 35, 93]);
+  assert(heard[0].peak > 0.02, `the faintest peaks at ${heard[0].peak}`);
+  for (const [i, harder] of heard.slice(1).entries()) {
+    assert(harder.volume > 1.5 * heard[i].volume, JSON.stringify(heard));
+    assert(harder.brightness > heard[i].brightness, JSON.stringify(heard));
+  }
+});
+
+test("three bells at their hardest are loud, but don't clip", async () => {
+  const loudest = peak((await ring("170.13-170.13-170.13", 6000, "Hurry")).sound);
+  assert(0.3 < loudest && loudest < 1, `the peak is ${loudest}`);
+});
