@@ -10,6 +10,7 @@
   const longestSeconds = 30;
 
   let context = null;
+  let isDeviceBusy = false;
   let now = 0;
   const frameRequests = new Map();
   let lastRequest = 0;
@@ -24,6 +25,7 @@
   window.cancelAnimationFrame = (request) => frameRequests.delete(request);
 
   window.AudioContext = class extends OfflineAudioContext {
+    isSuspended = isDeviceBusy;
     #rendering = null;
     #position = 0;
 
@@ -34,10 +36,13 @@
     }
 
     get state() {
-      return "running";
+      return this.isSuspended ? "suspended" : "running";
     }
 
-    async resume() {}
+    async resume() {
+      if (isDeviceBusy) throw new DOMException("The device is busy.", "InvalidStateError");
+      this.isSuspended = false;
+    }
 
     async playFrame() {
       const start = this.#position;
@@ -75,6 +80,18 @@
       }
 
       await nextTask();
+    },
+
+    // As in a phone call, the context's clock stops, and can't be resumed until the call ends.
+    beginCall() {
+      isDeviceBusy = true;
+      if (context) context.isSuspended = true;
+    },
+
+    // Some phones resume the sound by themselves.
+    endCall({ resumes }) {
+      isDeviceBusy = false;
+      if (resumes) context.isSuspended = false;
     },
 
     // Ends the recording. Each channel is 32-bit floats in base64, from when the page was opened.

@@ -29,7 +29,7 @@ export function strength(sound, hertz) {
   return Math.hypot(along, across) / wave.length;
 }
 
-// Each blow that can be heard, as `{ at, bell }`. Two within 20 ms of each other count as one.
+// Each blow that can be heard, as `{ at, bell }`. It has to follow 20 ms that have no other.
 export function blows(sound) {
   // Only a fresh blow has much in the highest frequencies, which taking differences brings out.
   let wave = both(sound);
@@ -41,9 +41,9 @@ export function blows(sound) {
 
   // A blow raises that at least sevenfold, and the echo's flutter never triples it.
   const found = [];
-  for (const [at, energy] of energies.entries()) {
-    const before = Math.max(1e-12, ...energies.slice(Math.max(at - 20, 0), at));
-    if (energy > 5 * before) found.push({ at, bell: bellAt(sound, at) });
+  for (let at = 20; at < energies.length; at++) {
+    const before = Math.max(1e-12, ...energies.slice(at - 20, at));
+    if (energies[at] > 5 * before) found.push({ at, bell: bellAt(sound, at) });
   }
 
   return found;

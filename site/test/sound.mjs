@@ -109,3 +109,69 @@ test("three bells at their hardest are loud, but don't clip", async () => {
   const loudest = peak((await ring("170.13-170.13-170.13", 6000, "Hurry")).sound);
   assert(0.3 < loudest && loudest < 1, `the peak is ${loudest}`);
 });
+
+test("a muted peal is silent", async () => {
+  const { strokes, sound } = await ring(rounds, 4000, "Mute");
+  assert.equal(strokes.length, 6);
+  assert(peak(sound) < 1e-6, `the peak is ${peak(sound)}`);
+});
+
+test("muting stops a note that's ringing, and the strokes after unmuting are heard", async () => {
+  const tab = await open("0.1-0.1-50.12");
+  await tab.click("Release the bells");
+  await tab.wait(2800);
+  await tab.click("Mute");
+  await tab.wait(1200);
+  await tab.click("Unmute");
+  await tab.wait(2000);
+  const [strokes, sound] = [await drawn(tab), await tab.finish()];
+  assert.deepEqual(strokes.map((it) => Math.round(it.at)), [2529, 3403, 4462, 5612]);
+  assert(peak(part(sound, 2700, 2800)) > 0.05 && peak(part(sound, 3000, 4000)) < 1e-6);
+
+  // Fading in isn't a blow, though it starts from nothing.
+  const later = strokes.slice(2).map((it) => ({ ...it, at: it.at - 4100 }));
+  assertSounded(part(sound, 4100), later);
+});
+
+test("no blow sounds after the bells are caught", async () => {
+  const tab = await open(rounds);
+  await tab.click("Release the bells");
+  await tab.wait(1800);
+  await tab.click("Catch the bells");
+  await tab.wait(4000);
+  const strokes = await drawn(tab);
+  assert.equal(strokes.length, 3);
+  assertSounded(await tab.finish(), strokes);
+});
+
+test("nothing that a phone call silenced sounds at the next release", async () => {
+  // The call comes before any sound, as a note waits to start, or while some are ringing.
+  for (const beforeCall of [0, 2560, 3600]) {
+    const tab = await open("0.1-0.1-50.12");
+    await tab.click("Release the bells");
+    await tab.wait(beforeCall);
+    await tab.run(() => ear.beginCall());
+    await tab.wait(6400 - beforeCall);
+    await tab.click("Catch the bells");
+    await tab.run(() => ear.endCall({ resumes: false }));
+    await tab.click("Release the bells");
+    await tab.wait(4000);
+
+    const [strokes, sound] = [await drawn(tab), part(await tab.finish(), 6400)];
+    assert.equal(strokes.length, 2);
+    assert.equal(peak(part(sound, 0, 2500)), 0);
+    assertSounded(sound, strokes);
+  }
+});
+
+test("when a call ends partway through a peal, only the strokes after it sound", async () => {
+  const tab = await open("0.1-0.1-50.12");
+  await tab.run(() => ear.beginCall());
+  await tab.click("Release the bells");
+  await tab.wait(4000);
+  await tab.run(() => ear.endCall({ resumes: true }));
+  await tab.wait(2000);
+  const strokes = await drawn(tab);
+  assert.equal(strokes.length, 4);
+  assertSounded(await tab.finish(), strokes.slice(2));
+});

@@ -44,14 +44,18 @@ pub WebSpeaker is Speaker {
 action start() {
   overlap if running
 
-  if @studio is none and window.supports("AudioContext") { @studio = Studio() }
+  if @studio is some(stopped) {
+    if stopped.context.state != :running { @studio = stopped.cleared() }
+  } else if window.supports("AudioContext") {
+    @studio = Studio(AudioContext(), Bell.all.map(recording))
+  }
+
   if @studio is some(open) and open.context.state != :running {
     await open.context.resume() catch e { Log.line("The sound couldn't be started: {e}") }
   }
 }
 
-fn Studio.new() -> Studio {
-  context = AudioContext()
+fn Studio.new(context: AudioContext, notes: [AudioBuffer]) -> Studio {
   mix = GainNode(context, gain: 0.9)
   output = GainNode(context)
 
@@ -65,7 +69,13 @@ fn Studio.new() -> Studio {
   room_level.connect(limiter)
   limiter.connect(output)
   output.connect(context.destination)
-  Studio { context, notes: Bell.all.map(recording), mix, output }
+  Studio { context, notes, mix, output }
+}
+
+// Drops the notes and echoes that a suspension cut off, or they'd go on when it ended.
+fn Studio.cleared(self) -> Studio {
+  @output.disconnect()
+  Studio(@context, @notes)
 }
 
 fn recording(bell: Bell) -> AudioBuffer {
@@ -85,6 +95,9 @@ fn echo(context: AudioContext) -> AudioBuffer {
 }
 
 fn Studio.play(self, bell: Bell, loudness: Loudness, delay: F64) {
+  // A suspended context's clock stands still, so its notes would pile up and sound together later.
+  if @context.state != :running { return }
+
   source = AudioBufferSourceNode(@context, buffer: @notes[Int(bell)])
   tone = BiquadFilterNode(@context, type: :lowpass, frequency: voice.brightness(loudness), q: 0)
   level = GainNode(@context, gain: voice.volume(loudness))
