@@ -25,11 +25,28 @@ pub fn Fault.culprit(self) -> Size? {
   }
 }
 
+// Whether a fault's counts, and the stroke that it blames, are really in these strokes.
+spec fn is_fair(fault: Fault, strokes: [Stroke]) -> Bool {
+  match fault {
+    :wrong_count(heard, wanted) => heard == strokes.size and heard != wanted
+    :too_few(heard, wanted) => heard == strokes.size and heard < wanted
+    :wrong_share(bell, heard, wanted) =>
+      heard == strokes.count(it => it.bell == bell) and heard != wanted
+    :out_of_turn(i) => i < strokes.size
+    :clash(i) => 1 <= i < strokes.size and wait_before(strokes, i) < 100
+    :too_loud(i, limit) => i < strokes.size and strokes[i].loudness > limit
+    :too_few_doubles(_, _) | :uneven(_, _) | :no_pause(_) => true
+  }
+}
+
 pub fn judge(request: Request, strokes: [Stroke]) -> Verdict {
   claim (result == :met) == is_met(request, strokes)
 
   // Only the request for silence is ever thanked for silence.
   claim if strokes.is_empty() { (result == :met) == (request == :hush) }
+
+  // A stroke that's blamed is one that was heard, and what's said of it is so.
+  claim if result is :missed(fault) { is_fair(fault, strokes) }
 
   check(request, strokes) catch fault { return :missed(fault) }
   :met

@@ -38,7 +38,13 @@ pub fn Progress.plan(self, request: Request?) -> Plan {
   plan
 }
 
-pub fn Progress.set_plan(edit self, request: Request?, plan: Plan) { @plans[key(request)] = plan }
+pub fn Progress.set_plan(edit self, request: Request?, plan: Plan) {
+  // A plan that's allowed comes back as it was set, and no other request's is disturbed.
+  claim if request?.allows(plan) else true { @plan(request) == plan }
+  claim every other: Request? { other == request or @plan(other) == (old self).plan(other) }
+
+  @plans[key(request)] = plan
+}
 
 pub fn Progress.record(edit self, request: Request?, ringing: Ringing) {
   // A request is earned by a peal that was rung for it and satisfies it, and is never lost.
