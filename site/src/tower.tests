@@ -1,5 +1,5 @@
 import test_tabs { open_tab, wait }
-import ./page_helpers { FakeSpeaker }
+import ./page_helpers { FakeSpeaker, ring_to_the_end, set_plan }
 
 with test_tabs, Speaker = FakeSpeaker {}
 
@@ -19,6 +19,17 @@ test "each stroke is played once, at its loudness" {
   played = Speaker.strike.calls.map(call => (call.args.bell, call.args.loudness))
   expect played.size == 15
   expect played == Peal(opening).strokes.map(stroke => (stroke.bell, stroke.loudness))
+}
+
+// Between them, these plans put each of the six sliders in each of its positions.
+test "whatever the sliders say is what's rung" {
+  turn = each(0..18)
+  settings = [0, 5, 11].map(ahead => Setting((turn + ahead) % 18 * 10, (turn + ahead) % 13 + 1))
+  (tab, chosen) = (open_tab("/"), Plan(settings[0], settings[1], settings[2]))
+  set_plan(tab, chosen)
+  ring_to_the_end(tab)
+  expect Speaker.strike.calls.map(call => (call.args.bell, call.args.loudness))
+    == Peal(chosen).strokes.map(stroke => (stroke.bell, stroke.loudness))
 }
 
 test "the rhythm isn't rounded to frames, even in a hurry" {

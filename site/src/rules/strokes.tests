@@ -60,6 +60,20 @@ test "on no setting is a real blow passed over as trembling, or a tremble heard 
   }
 }
 
+// The speed is measured here from the picture, over the 4 ms before the blow. Leans are rounded and
+// the ball is gaining speed, which between them can be worth three steps.
+test "on every setting, a stroke is as loud as its ball was seen to arrive" {
+  bell = each(Bell.treble, Bell.middle, Bell.tenor)
+  for setting in all_settings() {
+    frames = swing(bell, setting)
+    for stroke in listen(bell, frames) {
+      degrees = F64(frames[stroke.at - 1].lean - frames[stroke.at - 5].lean).abs() / 100.0
+      cm_a_second = degrees.to_radians() / 0.004 * F64(bell.clapper_cm(setting.notch))
+      expect F64(stroke.loudness).is_near(min(cm_a_second / 3.0, 100.0), 3.0)
+    }
+  }
+}
+
 test "one bell can give steady strokes, doubled knocks or silence" {
   steady = gaps(:tenor, Setting { height: 110, notch: 12 })
   expect steady.size >= 10 and steady.all(gap => 1050 < gap < 1400)
