@@ -7,10 +7,11 @@ uses no recordings.
 
 It's written in Stet, whose pages are experimental. It has been tried only in Chromium.
 
-    stet run --watch    # serves it at http://127.0.0.1:8080 (needs Node 22.15 or later)
-    stet test           # runs the tests, some of them in Chromium
-    stet prove          # proves the claims
-    stet release        # writes the site to site/dist
+    stet run --watch       # serves it at http://127.0.0.1:8080 (needs Node 22.15 or later)
+    stet test              # runs the tests, some of them in Chromium
+    stet test --scripts    # also listens to the built page (needs Chromium 140 or later)
+    stet prove             # proves the claims
+    stet release           # writes the site to site/dist
 
 ## Playing
 
@@ -41,46 +42,71 @@ Where the brief was silent, these were decided:
   another request ends it unjudged. Hiding the tab pauses it.
 - Where bells have to take turns, strokes less than 0.1 s apart are a clash.
 - The request for silence holds every bell at 90° or higher, or it could be met by doing nothing.
+  A peal that starts lower isn't judged.
+- Each stroke that follows its own bell's last within 0.4 s is a double knock, so three quick
+  strokes count as two.
+- While the device has suspended the sound, as in a phone call, the bells swing on unheard. Those
+  strokes are drawn and judged, and never sound later.
 
 ## What's proved, and what's tested
 
-The simulation gives a frame for each millisecond of a swing. Whatever those frames are, it's
+The simulation gives a frame for each millisecond of a swing. Whatever its physics does, it's
 **proved** that:
 
+- Each bell's frames are the simulation's for that bell and its own setting in the plan, and start
+  at that height. A peal lasts just as long as its longest swing.
 - A peal has a stroke for each time that a clapper reaches the rim after swinging clear of it, and
   no others. They're in order, and none is listed twice.
-- Between two strokes of one bell, its clapper swung clear of the rim.
+- In a stroke's frame its clapper is on the rim. Between two strokes of one bell, it was more than
+  2° from the rim.
 - A stroke's loudness comes from the speed in its frame, and a faster impact is never given a lower
   loudness.
-- However the time is cut into animation frames, playback hands over each stroke once, in order,
-  when its moment has passed.
-- A verdict is "met" exactly when the peal has ended and its strokes fit the request's definition in
-  `rules/requests.stet`. Recording a peal earns a request only then, and never takes one away.
-- The plan for the request for silence has every bell at 90° or higher, whatever was saved.
+- However the time is cut into animation frames, the speaker is asked for each stroke once, in
+  order, with its own bell and loudness, when its moment has passed. It's asked to wait 35 ms at
+  most. The proof stops at that request, and says nothing of the sound.
+- A verdict is "met" exactly when the peal has ended, the request allows its heights, and its
+  strokes fit the request's definition in `rules/requests.stet`. Recording a peal earns a request
+  only then, and never takes one away. Nothing else that's done to the progress changes what's been
+  earned, though what's loaded from the browser's storage is taken on trust.
+- The request for silence is earned only by a peal with no strokes and every bell at 90° or higher.
+  Its plan has them that high, whatever was saved.
+- A plan that its request allows comes back as it was set, and leaves the other requests' alone.
+- When a miss gives a count of strokes, that's how many were heard, and when it blames a stroke,
+  there is such a stroke. One that's said to clash or to be too loud really is.
 
-The compiler also checks that only the function that advances a peal asks the speaker for a note.
+The compiler also **checks** that only `sound/playback.stet` advances a peal or asks the speaker for
+a note, that only `sound/speaker.stet` uses Web Audio, and that the page loads no recording.
 
 These are **only tested**:
 
+- The sound that leaves the page. `site/test/sound.mjs` records the built page in Chromium, and
+  finds the blows in the samples. In the peals that it rings, they're just the timeline's strokes,
+  each on its own bell, under 70 ms late and in rhythm to 2 ms. It also tries pitch, loudness,
+  clipping, silence, muting, catching and a phone call. It renders offline at about 60 frames a
+  second, and the call is simulated, so it doesn't hear a real device. Below about 30 frames a
+  second, the rhythm is rounded to frames. Nothing judges the timbre.
+- That each letter's terms are what's judged. `letters.tests` reads the numbers and bells out of the
+  letter, and tries strokes on both sides of each limit. Any other change of wording fails it too.
 - The physics, including the speed of each impact. All 702 settings of a bell are run, to check
-  that each swing dies away and that no hard blow is taken for resting.
+  that each swing dies away, that no hard blow is taken for resting, and that each stroke's loudness
+  fits how fast its ball was moving.
 - That every request can be met, and that none is met by the bells that it opens with.
-- That the page passes the strokes to the speaker at the right times, and judges a peal against the
+- That the page rings the plan on its sliders, advances it by the clock, and judges it against the
   request that it was rung for.
+- Which fault a miss reports, which stroke was out of turn, and its figures for knocks and waits.
 - The picture, the timeline, the notebook, dragging, saving and links.
-- The notes' pitch and decay, and that volume rises with loudness. The Web Audio wiring runs in the
-  tests, but none of them listens to it. Its levels and timing were measured once by hand.
 
-That each letter's words match its definition was checked only by reading them.
+Nothing checks the letters' hints.
 
 ## The code
 
-It's all in site/src.
+The page is in site/src. The script that listens to it is in site/test, and is JavaScript because it
+has to stand in for part of the browser.
 
 | | |
 |-|-|
 | `rules/` | The physics, strokes, requests and progress, with their claims. It has no vars or views |
-| `sound/` | The bells' partials, and the port that plays them |
+| `sound/` | The bells' partials, the port that plays them, and the playback that calls it |
 | `tower.stet` | The page's state, and the loop that plays a peal |
 | `views/` | What's drawn, with a style sheet beside each view |
 | `letters.stet`, `words.stet` | What the villagers and the verdicts say |
