@@ -45,6 +45,15 @@ test "catching the bells at the seventh stroke doesn't count" {
   expect score(tab) == "0 of 9 done"
 }
 
+test "a clapper that's still swinging when its bell stops gets its last stroke" {
+  tab = open_tab("/")
+  set_bell(tab, "Treble", 0, 1)
+  set_bell(tab, "Middle", 50, 11)
+  set_bell(tab, "Tenor", 0, 1)
+  ring_to_the_end(tab)
+  expect status(tab) == "That was 8 strokes, which is 1 too many." and score(tab) == "0 of 9 done"
+}
+
 test "a silent peal can't be carried over to the request for silence" {
   tab = open_tab("/")
   for bell in ["Treble", "Middle", "Tenor"] { set_bell(tab, bell, 20, 7) }
