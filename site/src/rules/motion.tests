@@ -1,5 +1,6 @@
 import math { tau }
 import ./helpers { all_settings }
+import ./strokes { listen }
 
 // The furthest that the bell gets on each swing, in degrees.
 fn peaks(frames: [Frame]) -> List<F64> {
@@ -27,6 +28,36 @@ test "every swing starts as it was set, dies away, and ends by itself with the c
 
     heights = peaks(frames)
     for i in 1..heights.size { expect heights[i] < heights[i - 1] }
+  }
+}
+
+// The same two pendulums, with nothing to say when they've finished.
+fn left_alone(bell: Bell, setting: Setting, milliseconds: Size) -> List<Frame> {
+  build = Build.of(bell, setting)
+  var state = Pendulums { angle: F64(setting.height).to_radians() }, frames = List<Frame>()
+  for _ in 0..milliseconds {
+    frames.push(state.frame(build))
+    state.bounce()
+    state.step(build)
+  }
+
+  frames
+}
+
+test "no swing ends with a stroke still to come" {
+  set_time_limit(120s)
+  bell = each(Bell.treble, Bell.middle, Bell.tenor)
+  for setting in all_settings() {
+    frames = swing(bell, setting)
+    expect listen(bell, frames) == listen(bell, left_alone(bell, setting, frames.size + 5000))
+  }
+}
+
+test "every swing ends with its clapper in the middle, where it's drawn from then on" {
+  bell = each(Bell.treble, Bell.middle, Bell.tenor)
+  for setting in all_settings() {
+    frames = swing(bell, setting)
+    expect frames[frames.size - 1].lean.abs() < 100
   }
 }
 
