@@ -36,10 +36,12 @@ Where the brief was silent, these were decided:
 - The three bells are let go together, and a setting always gives the same peal.
 - Each clapper is tied in the middle until the release, so raising a bell makes no sound. The bell
   is so much heavier that its clapper doesn't disturb it.
+- A clapper swings on after its bell has stopped, and may strike it once more. When it no longer
+  can, it's tied again as it passes the middle.
 - The small bounces of a clapper that's settling are part of its rest. It has to get more than 2°
   from the rim before it can strike again.
-- A peal is judged only once the bells are still. Catching them, changing a setting or opening
-  another request ends it unjudged. Hiding the tab pauses it.
+- A peal is judged only once the bells are still and the clappers are tied. Catching them, changing
+  a setting or opening another request ends it unjudged. Hiding the tab pauses it.
 - Where bells have to take turns, strokes less than 0.1 s apart are a clash.
 - The request for silence holds every bell at 90° or higher, or it could be met by doing nothing.
   A peal that starts lower isn't judged.
@@ -88,8 +90,8 @@ These are **only tested**:
 - That each letter's terms are what's judged. `letters.tests` reads the numbers and bells out of the
   letter, and tries strokes on both sides of each limit. Any other change of wording fails it too.
 - The physics, including the speed of each impact. All 702 settings of a bell are run, to check
-  that each swing dies away, that no hard blow is taken for resting, and that each stroke's loudness
-  fits how fast its ball was moving.
+  that each swing dies away with no stroke still to come, that no hard blow is taken for resting,
+  and that each stroke's loudness fits how fast its ball was moving.
 - That every request can be met, and that none is met by the bells that it opens with.
 - That the page rings the plan on its sliders, advances it by the clock, and judges it against the
   request that it was rung for.

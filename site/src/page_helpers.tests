@@ -40,7 +40,7 @@ pub fn readings(tab: BrowserTab) -> Text { tab.texts(css(".sliders b")).join(" "
 pub fn ring_to_the_end(tab: BrowserTab) {
   tab.set_frame_rate(5)
   tab.click("Release the bells")
-  wait(21s)
+  wait(26s)
 }
 
 pub fn set_plan(tab: BrowserTab, plan: Plan) {

@@ -19,7 +19,7 @@ pub data Frame {
 }
 
 // No swing lasts this many milliseconds, which the tests check for every setting.
-pub const longest_swing = 20_000
+pub const longest_swing = 25_000
 
 const frame_seconds = 0.001
 const gravity = 9.81
@@ -39,14 +39,17 @@ const creep = 0.02
 const restitution = 0.38
 const least_bounce = 0.4
 
+// A clapper is tied again when it's this near the middle of its bell.
+const tie_radians = 0.5.to_radians()
+
 // The measurements that matter, in meters.
 type Build { reach: F64, hinge: F64, clapper: F64 }
 
 // Angles are in radians, and the clapper's are measured from the middle of the bell.
 type Pendulums { angle: F64, spin: F64 = 0.0, lean: F64 = 0.0, lean_spin: F64 = 0.0 }
 
-// Every frame from the release until the bell is still. The clapper is strapped in the middle of
-// the bell until the release, so it starts there.
+// Every frame from the release until the bell is still and its clapper has finished. The clapper is
+// tied in the middle of the bell before and after, so it starts and ends there.
 pub fn swing(bell: Bell, setting: Setting) -> List<Frame> {
   claim 1 <= result.size <= longest_swing
   claim identical(result[0].angle, F64(setting.height).to_radians().to_degrees())
@@ -54,7 +57,7 @@ pub fn swing(bell: Bell, setting: Setting) -> List<Frame> {
   build = Build.of(bell, setting)
   var state = Pendulums { angle: F64(setting.height).to_radians() }
   var frames: List<Frame> = [state.frame(build)]
-  while frames.size < longest_swing and not state.is_still() {
+  while frames.size < longest_swing and not state.is_finished(build) {
     state.step(build)
     frames.push(state.frame(build))
     state.bounce()
@@ -71,8 +74,21 @@ fn Build.of(bell: Bell, setting: Setting) -> Build {
   }
 }
 
-fn Pendulums.is_still(self) -> Bool {
+// A clapper goes on swinging long after its bell has stopped, and may still strike it. Once it
+// can't, it's tied as it passes the middle.
+fn Pendulums.is_finished(self, build: Build) -> Bool {
+  @is_bell_still() and not @could_reach_rim(build) and @lean.abs() < tie_radians
+}
+
+fn Pendulums.is_bell_still(self) -> Bool {
   @spin.abs() < creep and @angle.sin().abs() < bearing_friction
+}
+
+// Whether the ball is fast enough to climb to the lower side of a bell that's still.
+fn Pendulums.could_reach_rim(self, build: Build) -> Bool {
+  climb = build.clapper * ((@angle + @lean).cos() - (rim_radians - @angle.abs()).cos())
+  speed = @lean_spin * build.clapper
+  speed * speed / 2.0 >= gravity * climb
 }
 
 fn Pendulums.step(edit self, build: Build) {

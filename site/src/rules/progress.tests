@@ -1,7 +1,8 @@
 import ./helpers { solution }
+import ./motion { longest_swing }
 import ./peal { Peal }
 
-fn rung(plan: Plan, milliseconds: Size = 20_000) -> Ringing {
+fn rung(plan: Plan, milliseconds: Size = longest_swing) -> Ringing {
   var ringing = Ringing(Peal(plan))
   _ = ringing.advance(milliseconds)
   ringing

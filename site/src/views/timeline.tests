@@ -31,8 +31,8 @@ test "a dot is in its bell's lane, at its time, and as large as it was loud" {
   tab.click("Release the bells")
   wait(20s)
   dot = `.stroke[data-tip="Stroke 7: Tenor at 3.403 s, loudness 44"]`
-  expect tab.texts(css(".timeline text")) == ["0 s", "5 s", "10 s", "15 s"]
-  expect tab.attribute(css(dot), "cx") == "{340300.0 / 15000.0}%"
+  expect tab.texts(css(".timeline text")) == ["0 s", "5 s", "10 s", "15 s", "20 s"]
+  expect tab.attribute(css(dot), "cx") == "{340300.0 / 20000.0}%"
   expect tab.attribute(css(dot), "cy") == "100"
   expect tab.attribute(css(dot), "r")?.to_float()?.round_to(2) == 9.46
 
@@ -71,10 +71,10 @@ test "the playhead keeps time, and the thread joins each stroke to the next" {
   tab.click("Release the bells")
   wait(1500ms)
   playhead = tab.attribute(css(".playhead"), "x1")?.replace("%", "").to_float() else 0.0
-  expect playhead.is_near(10.0, 0.3)
+  expect playhead.is_near(7.5, 0.2)
 
   // The Treble's second stroke is followed by the Middle's first.
   thread = css(`.thread[y2="60"]`)
   expect ["x1", "y1", "x2"].map(name => tab.attribute(thread, name) else "")
-    == ["{88300.0 / 15000.0}%", "20", "8.26%"]
+    == ["{88300.0 / 20000.0}%", "20", "6.195%"]
 }
