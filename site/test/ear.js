@@ -41,7 +41,13 @@
 
     async resume() {
       if (isDeviceBusy) throw new DOMException("The device is busy.", "InvalidStateError");
-      this.isSuspended = false;
+      this.setSuspended(false);
+    }
+
+    setSuspended(isSuspended) {
+      if (isSuspended === this.isSuspended) return;
+      this.isSuspended = isSuspended;
+      this.dispatchEvent(new Event("statechange"));
     }
 
     async playFrame() {
@@ -85,13 +91,13 @@
     // As in a phone call, the context's clock stops, and can't be resumed until the call ends.
     beginCall() {
       isDeviceBusy = true;
-      if (context) context.isSuspended = true;
+      context?.setSuspended(true);
     },
 
     // Some phones resume the sound by themselves.
     endCall({ resumes }) {
       isDeviceBusy = false;
-      if (resumes) context.isSuspended = false;
+      if (resumes) context.setSuspended(false);
     },
 
     // Ends the recording. Each channel is 32-bit floats in base64, from when the page was opened.

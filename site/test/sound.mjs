@@ -175,3 +175,14 @@ test("when a call ends partway through a peal, only the strokes after it sound",
   assert.equal(strokes.length, 4);
   assertSounded(await tab.finish(), strokes.slice(2));
 });
+
+test("a stroke that a phone call cut off doesn't sound when the call ends", async () => {
+  const tab = await open("0.1-0.1-50.12");
+  await tab.click("Release the bells");
+  await tab.wait(2560);
+  await tab.run(() => ear.beginCall());
+  await tab.wait(9600);
+  await tab.run(() => ear.endCall({ resumes: true }));
+  await tab.wait(1000);
+  assert.deepEqual(blows(await tab.finish()), []);
+});
