@@ -186,3 +186,35 @@ test("a stroke that a phone call cut off doesn't sound when the call ends", asyn
   await tab.wait(1000);
   assert.deepEqual(blows(await tab.finish()), []);
 });
+
+test("whenever a call comes, all is silent after it until a clapper next strikes", async () => {
+  // These are before, at and after the first stroke, and after the last. All are whole frames.
+  for (const callAt of [2512, 2544, 2560, 2576, 2720, 3440, 9600]) {
+    const tab = await open("0.1-0.1-50.12");
+    await tab.click("Release the bells");
+    await tab.wait(callAt);
+    await tab.run(() => ear.beginCall());
+    await tab.wait(1280);
+    await tab.run(() => ear.endCall({ resumes: true }));
+    const missed = (await drawn(tab)).length;
+    await tab.wait(1600);
+
+    const end = callAt + 1280;
+    const later = (await drawn(tab)).slice(missed).map((it) => ({ ...it, at: it.at - end }));
+    const sound = part(await tab.finish(), end);
+    const quiet = part(sound, 0, Math.floor(later[0]?.at ?? Infinity));
+    assert.equal(peak(quiet), 0, `a call at ${callAt} ms left some sound behind`);
+    if (later.length > 0) assertSounded(sound, later);
+  }
+});
+
+test("a phone call doesn't unmute the bells", async () => {
+  const tab = await open("0.1-0.1-50.12");
+  for (const label of ["Mute", "Release the bells"]) await tab.click(label);
+  await tab.wait(1000);
+  await tab.run(() => ear.beginCall());
+  await tab.run(() => ear.endCall({ resumes: true }));
+  await tab.wait(3000);
+  assert.equal((await drawn(tab)).length, 2);
+  assert(peak(await tab.finish()) < 1e-6);
+});
