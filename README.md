@@ -48,7 +48,7 @@ Where the brief was silent, these were decided:
 - Each stroke that follows its own bell's last within 0.4 s is a double knock, so three quick
   strokes count as two.
 - While the device has suspended the sound, as in a phone call, the bells swing on unheard. Those
-  strokes are drawn and judged, and never sound later.
+  strokes are drawn and judged, and never sound later. Nor do the notes that it cut off.
 
 ## What's proved, and what's tested
 

@@ -13,13 +13,11 @@ pub port Speaker {
   set_muted(is_muted: Bool)
 }
 
-type Studio {
-  context: AudioContext,
-  notes: List<AudioBuffer>,
-  // Strokes go in at `mix`, and everything leaves through `output`.
-  mix: GainNode,
-  output: GainNode,
-}
+// Everything leaves through `output`, which is where it's muted.
+type Studio { context: AudioContext, notes: List<AudioBuffer>, room: Room, output: GainNode }
+
+// Every note and echo that's sounding. Strokes go in at `mix`, and come out at `limiter`.
+type Room { mix: GainNode, limiter: DynamicsCompressorNode }
 
 var studio: Studio? = none
 
@@ -44,38 +42,48 @@ pub WebSpeaker is Speaker {
 action start() {
   overlap if running
 
-  if @studio is some(stopped) {
-    if stopped.context.state != :running { @studio = stopped.cleared() }
-  } else if window.supports("AudioContext") {
-    @studio = Studio(AudioContext(), Bell.all.map(recording))
-  }
-
+  if @studio is none and window.supports("AudioContext") { @studio = Studio(AudioContext()) }
   if @studio is some(open) and open.context.state != :running {
     await open.context.resume() catch e { Log.line("The sound couldn't be started: {e}") }
   }
 }
 
-fn Studio.new(context: AudioContext, notes: [AudioBuffer]) -> Studio {
-  mix = GainNode(context, gain: 0.9)
+// The notes and echoes that a suspension cuts off would go on when it ended, and a device may end
+// it without being asked.
+task drop_cut_off_notes {
+  run while @studio is not none
+
+  context = @studio?.context else return
+  loop {
+    _ = await context.next_statechange()
+    if context.state != :running and edit @studio is some(open) { open.empty_room() }
+  }
+}
+
+fn Studio.new(context: AudioContext) -> Studio {
   output = GainNode(context)
+  output.connect(context.destination)
+  Studio { context, notes: Bell.all.map(recording), room: Room(context, output), output }
+}
+
+fn Studio.empty_room(edit self) {
+  @room.limiter.disconnect()
+  @room = Room(@context, @output)
+}
+
+fn Room.new(context: AudioContext, output: GainNode) -> Room {
+  mix = GainNode(context, gain: 0.9)
 
   // Three loud strokes together would clip without this.
   limiter = DynamicsCompressorNode(context, threshold: -4, knee: 4, ratio: 16, attack: 0.002)
-  room = ConvolverNode(context, buffer: echo(context))
-  room_level = GainNode(context, gain: 0.3)
+  walls = ConvolverNode(context, buffer: echo(context))
+  echo_level = GainNode(context, gain: 0.3)
   mix.connect(limiter)
-  mix.connect(room)
-  room.connect(room_level)
-  room_level.connect(limiter)
+  mix.connect(walls)
+  walls.connect(echo_level)
+  echo_level.connect(limiter)
   limiter.connect(output)
-  output.connect(context.destination)
-  Studio { context, notes, mix, output }
-}
-
-// Drops the notes and echoes that a suspension cut off, or they'd go on when it ended.
-fn Studio.cleared(self) -> Studio {
-  @output.disconnect()
-  Studio(@context, @notes)
+  Room { mix, limiter }
 }
 
 fn recording(bell: Bell) -> AudioBuffer {
@@ -107,6 +115,6 @@ fn Studio.play(self, bell: Bell, loudness: Loudness, delay: F64) {
   source.connect(tone)
   tone.connect(level)
   level.connect(place)
-  place.connect(@mix)
+  place.connect(@room.mix)
   source.start(@context.current_time + delay)
 }
