@@ -23,3 +23,13 @@ test "a damaged link says so, and opens the game as usual" {
   expect tab.is_visible("That link's settings couldn't be read.")
   expect tab.texts(css(".letter h3")) == ["Seven o'clock"]
 }
+
+test "listening to a friend's link doesn't lose the bells that were set for pleasure" {
+  tab = open_tab("/")
+  tab.click("Ring for pleasure")
+  set_bell(tab, "Treble", 30, 3)
+  open_tab("/?bells=170.13-110.4-50.12").close()
+  tab.reload()
+  tab.click("Ring for pleasure")
+  expect readings(tab) == "30° 44 cm 120° 90 cm 90° 120 cm"
+}
