@@ -3,6 +3,7 @@ import icons { Icon }
 import widgets/shortcuts { Command }
 import widgets/toasts { ToastList }
 import widgets/tooltips { Tooltips }
+import ./rules/progress { Progress }
 import ./rules/ringing { Ringing }
 import ./sound/playback
 import ./sound/speaker { Speaker, WebSpeaker }
@@ -21,6 +22,9 @@ with Speaker = WebSpeaker {}
 // No note is played but by a peal as it advances, and no peal advances unheard.
 claim never uses Speaker.strike except [playback.advance]
 claim never uses Ringing.advance except [playback.advance]
+
+// Nothing saves over the bells that a player has set, except that player changing one.
+claim never uses Progress.set_plan except [tower.adjust]
 
 type Shortcut = release | hurry | mute | help
 
