@@ -22,7 +22,8 @@ It's written in Stet, whose pages are experimental. It has been tried only in Ch
    is a louder one. **Hurry** plays the same strokes three times as fast.
 
 The notebook remembers how many strokes each setting gave. It's saved in the browser, along with the
-requests that you've met and how you left the bells for each. **Copy link** shares a setting.
+requests that you've met and how you left the bells for each. **Copy link** shares a setting. A link
+opens in the last tab, and replaces your own bells there only if you change one of its settings.
 
 ## The rules
 

@@ -23,7 +23,11 @@ pub live met_count = Request.all.count(it => @met.has(it))
 pub var request: Request? = @saved.value.next_request(none)
 pub live next_request = @saved.value.next_request(@request)
 pub live lowest = @request?.lowest else 0
-pub live plan = @saved.value.plan(@request)
+
+// A link's plan stands in for the player's own, unsaved, while they ring for pleasure.
+var linked: Plan? = none
+pub live borrowed = if @request is none { @linked } else { none }
+pub live plan = @borrowed else @saved.value.plan(@request)
 
 // The notebook shows the bell that was last touched, or else the first that's raised.
 var touched: Bell? = none
@@ -48,9 +52,14 @@ pub fn choose(choice: Request?) {
   @request = choice
 }
 
-pub fn ring_for_pleasure(shared: Plan) {
+pub fn borrow(shared: Plan) {
   choose(none)
-  @saved.change(it => it.set_plan(none, shared))
+  @linked = shared
+}
+
+pub fn give_back() {
+  catch_bells()
+  @linked = none
 }
 
 pub fn study(bell: Bell) { @touched = bell }
@@ -68,6 +77,7 @@ pub fn adjust(bell: Bell, setting: Setting) {
   study(bell)
   open = @request
   @saved.change(it => it.set_plan(open, changed))
+  if open is none { @linked = none }
 }
 
 fn catch_bells() {

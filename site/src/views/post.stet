@@ -79,5 +79,9 @@ view Leisure() {
     <p class="plea">
       "Nobody is counting. Take all three to the top and hear them tumble, or hunt for a rhythm that you like."
     </p>
+    if tower.borrowed is not none {
+      <p class="terms">"These bells came from a link. Changing one saves them over your own."</p>
+      <button class="next" on.click={tower.give_back()}>"Back to my own bells"</button>
+    }
   </article>
 }

@@ -21,13 +21,13 @@ action copy_link() {
 task open_link {
   text = router.query("bells") else return
   if link.read(text) is some(plan) {
-    tower.ring_for_pleasure(plan)
+    tower.borrow(plan)
     toasts.show("Someone has set these bells for you. Release them to hear.")
   } else {
     toasts.show("That link's settings couldn't be read.", kind: :warning)
   }
 
-  // Otherwise a reload would undo whatever the player changes next.
+  // Otherwise a reload would open the link again, in place of whatever the player changes next.
   router.replace("/")
 }
 
