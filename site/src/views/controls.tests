@@ -69,3 +69,12 @@ test "a double click releases the bells, and doesn't catch them again" {
   wait(1s)
   expect tab.is_visible("Catch the bells") and Speaker.strike.calls.size == 2
 }
+
+test "a double click catches the bells, and doesn't release them again" {
+  tab = open_tab("/")
+  tab.click("Release the bells")
+  wait(3s)
+  tab.double_click(css(".release"))
+  wait(1s)
+  expect tab.is_visible("Release the bells") and tab.count(css(".stroke")) == 6
+}
