@@ -78,3 +78,18 @@ test "a double click catches the bells, and doesn't release them again" {
   wait(1s)
   expect tab.is_visible("Release the bells") and tab.count(css(".stroke")) == 6
 }
+
+test "whatever the bells are doing, a double click does just what a single one would" {
+  (once, twice) = (open_tab("/"), open_tab("/", browser: "other"))
+  (earlier_clicks, pause) = (each(0..=2), each(1s, 3s, 20s))
+  for tab in [once, twice] { tab.set_frame_rate(5) }
+  for _ in 0..earlier_clicks {
+    for tab in [once, twice] { tab.click(css(".release")) }
+    wait(pause)
+  }
+
+  once.click(css(".release"))
+  twice.double_click(css(".release"))
+  wait(20s)
+  expect twice.texts(css(".tower")) == once.texts(css(".tower"))
+}
