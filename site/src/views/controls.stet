@@ -45,9 +45,9 @@ view BellSliders(bell: Bell) {
   </div>
 }
 
-// The second half of a double click mustn't catch the bells that the first half let go.
+// The second half of a double click mustn't undo the first.
 fn press(event: PointerEvent) {
-  if event.click_count != 2 or not tower.is_ringing { tower.release_or_catch() }
+  if event.click_count <= 1 { tower.release_or_catch() }
 }
 
 pub view ReleaseBar(children: view()) {
