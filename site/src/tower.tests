@@ -62,3 +62,15 @@ test "muting before the first release still holds" {
   tab.click("Unmute")
   expect Speaker.set_muted.calls.map(call => call.args.is_muted) == [true, true, false]
 }
+
+test "three strokes in turn don't sound as one when a hidden tab is shown again" {
+  tab = open_tab("/?bells=70.3-80.3-80.4")
+  tab.click("Hurry")
+  tab.click("Release the bells")
+  wait(200ms)
+  tab.hide()
+  wait(5s)
+  tab.show()
+  wait(20ms)
+  expect Speaker.strike.calls.size <= 1
+}
