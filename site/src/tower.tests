@@ -74,3 +74,26 @@ test "three strokes in turn don't sound as one when a hidden tab is shown again"
   wait(20ms)
   expect Speaker.strike.calls.size <= 1
 }
+
+test "whenever the tab is hidden, the peal goes on from where it was" {
+  tab = open_tab("/")
+  tab.set_frame_rate(30)
+  speed = each(1.0, 3.0)
+  if speed == 3.0 { tab.click("Hurry") }
+  released = F64(Clock.now().ms())
+  tab.click("Release the bells")
+  wait(each(100ms, 300ms, 700ms, 1100ms))
+  tab.hide()
+  wait(5s)
+  heard_before = Speaker.moments.size
+  tab.show()
+  wait(3s)
+
+  // Each later stroke is put off by the pause, and by no more than the speaker's lag and the three
+  // frames round the release and the pause.
+  (strokes, moments) = (Peal(opening).strokes, Speaker.moments)
+  expect moments.size > heard_before
+  for i in heard_before..moments.size {
+    expect 5000.0 <= moments[i] - released - F64(strokes[i].at) / speed <= 5140.0
+  }
+}
