@@ -11,7 +11,7 @@ import ./rules/strokes { Stroke }
 import ./sound/playback { Pace }
 import ./sound/speaker { Speaker }
 
-// A hidden tab gets no frames, so a longer gap than this many milliseconds counts as a pause.
+// If the page stalls, no more than this many milliseconds are played in one frame.
 const longest_frame = 250.0
 
 live saved = storage.slot("one-pull-per-bell", Progress())
@@ -90,20 +90,32 @@ pub fn release_or_catch() {
   if @is_ringing { catch_bells() } else if not @plan.is_all_down() { release() }
 }
 
+// When the peal was last advanced, or none if it's just starting or has been paused.
+var last_frame: F64? = none
+
 action release() {
   skip if running
 
   Speaker.wake()
   Speaker.set_muted(@is_muted)
   @latest = Ringing(Peal(@plan))
-  var last_frame = (await Window.next_frame()).round()
+  @last_frame = none
   while @latest is some(ringing) and not ringing.is_over() {
     now = (await Window.next_frame()).round()
-    advance(min(now - last_frame, longest_frame).to_int_clamped(0, 1000) * @pace)
-    last_frame = now
+    gap = now - (@last_frame else now)
+    advance(min(gap, longest_frame).to_int_clamped(0, 1000) * @pace)
+    @last_frame = now
   }
 
   record()
+}
+
+// A hidden tab gets no frames, and the time that it was hidden for isn't played.
+task pause_while_hidden {
+  loop {
+    await Window.wait_for(["visibilitychange"])
+    @last_frame = none
+  }
 }
 
 fn advance(milliseconds: Size) {
