@@ -93,3 +93,10 @@ test "whatever the bells are doing, a double click does just what a single one w
   wait(20s)
   expect twice.texts(css(".tower")) == once.texts(css(".tower"))
 }
+
+test "a keyboard can find out what Hurry does, as a pointer can" {
+  tab = open_tab("/")
+  tab.press_in("Release the bells", "tab")
+  wait(1s)
+  expect tab.is_focused("Hurry") and tab.is_visible("The same strokes, three times as fast")
+}

@@ -78,3 +78,12 @@ test "the playhead keeps time, and the thread joins each stroke to the next" {
   expect ["x1", "y1", "x2"].map(name => tab.attribute(thread, name) else "")
     == ["{88300.0 / 20000.0}%", "20", "6.195%"]
 }
+
+test "a keyboard can find out each stroke's time and loudness, as a pointer can" {
+  tab = open_tab("/")
+  tab.set_frame_rate(5)
+  tab.click("Release the bells")
+  wait(20s)
+  tab.press_in("List the strokes", "enter")
+  expect tab.is_visible("Stroke 7: Tenor at 3.403 s, loudness 44")
+}
