@@ -87,3 +87,18 @@ test "a keyboard can find out each stroke's time and loudness, as a pointer can"
   tab.press_in("List the strokes", "enter")
   expect tab.is_visible("Stroke 7: Tenor at 3.403 s, loudness 44")
 }
+
+test "the list says all that the dots' tooltips do, however far a peal has got" {
+  tab = open_tab("/")
+  tab.set_frame_rate(5)
+  tab.click("List the strokes")
+  tab.click("Release the bells")
+  wait(each(100ms, 3s, 20s))
+  lines = tab.texts(css(".stroke-list li"))
+  expect lines.size == tab.count(css(".stroke"))
+  expect tab.is_visible("Nothing has been heard.") == lines.is_empty()
+  for i, line in lines {
+    expect line.starts_with("Stroke {i + 1}: ")
+      and tab.count(css(".stroke[data-tip=\"{line}\"]")) == 1
+  }
+}
