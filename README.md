@@ -19,7 +19,8 @@ It's written in Stet, whose pages are experimental. It has been tried only in Ch
 2. Set each bell's height and clapper. Drag the bell, its rope or its clapper's ball, or use the
    sliders.
 3. Press **Release the bells**, or R. The timeline draws each stroke as it sounds, and a larger dot
-   is a louder one. **Hurry** plays the same strokes three times as fast.
+   is a louder one. **List the strokes** gives their times and loudness. **Hurry** plays the same
+   strokes three times as fast.
 
 The notebook remembers how many strokes each setting gave. It's saved in the browser, along with the
 requests that you've met and how you left the bells for each. **Copy link** shares a setting. A link

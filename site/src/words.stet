@@ -7,6 +7,10 @@ pub fn seconds(milliseconds: Int) -> Text { "{F64(milliseconds) / 1000.0} s" }
 
 pub fn stroke_count(count: Int) -> Text { count.with_noun("stroke", "strokes") }
 
+pub fn describe(index: Int, stroke: Stroke) -> Text {
+  "Stroke {index + 1}: {stroke.bell.title} at {seconds(stroke.at)}, loudness {stroke.loudness}"
+}
+
 pub fn explain(fault: Fault, strokes: [Stroke]) -> Text {
   match fault {
     :wrong_count(heard, wanted) if heard > wanted =>

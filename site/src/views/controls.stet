@@ -50,6 +50,9 @@ fn press(event: PointerEvent) {
   if event.click_count <= 1 { tower.release_or_catch() }
 }
 
+// A pointer rests on the label, but a keyboard's focus is on the switch.
+const hurry_tip = "The same strokes, three times as fast"
+
 pub view ReleaseBar(children: view()) {
   <div class="release-bar">
     <button
@@ -62,10 +65,11 @@ pub view ReleaseBar(children: view()) {
       if tower.is_ringing { "Catch the bells" } else { "Release the bells" }
     </button>
     children()
-    <label class="hurry" data-tip="The same strokes, three times as fast">
+    <label class="hurry" data-tip={hurry_tip}>
       <input
         type="checkbox"
         role="switch"
+        data-tip={hurry_tip}
         checked={tower.is_hurried}
         on.change={tower.toggle_hurry()}
       />

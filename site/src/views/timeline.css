@@ -16,6 +16,11 @@ polyline { fill: none; stroke: var(--bell); opacity: .35; vector-effect: non-sca
 
 .waiting { position: absolute; inset: 10px 26px 26px 7.5rem; display: grid; place-items: center; margin: 0; color: var(--dim); text-align: center }
 
+.stroke-list { margin: 0; padding: 0 16px 6px; border: 0; border-radius: 0; background: #191622; color: var(--dim); font-size: .85rem }
+.stroke-list summary { width: fit-content; min-height: 28px; padding: 0; gap: 8px; color: inherit; font-weight: 400 }
+.stroke-list ol { columns: 17rem; margin: 0; padding: 0; list-style: none; color: var(--cream) }
+.stroke-list li, .stroke-list p { margin: 0 }
+
 @media (max-width: 680px) {
   .timeline { grid-template-columns: 4.6rem 1fr; padding-inline: 14px 18px }
   circle { scale: .6; transform-box: fill-box; transform-origin: center }

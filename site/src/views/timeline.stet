@@ -2,7 +2,7 @@
 import ../rules/bells { Bell }
 import ../rules/strokes { Stroke }
 import ../tower
-import ../words { seconds, stroke_count }
+import ../words { describe, stroke_count }
 
 const lane_height = 40
 
@@ -72,6 +72,17 @@ pub view Timeline() {
   </section>
 }
 
+// What the dots' tooltips say, for a keyboard, a finger or a screen reader.
+pub view StrokeList() {
+  <details class="stroke-list">
+    <summary>"List the strokes"</summary>
+    if tower.heard.is_empty() { <p>"Nothing has been heard."</p> }
+    <ol>
+      for i, stroke in tower.heard key i { <li>{describe(i, stroke)}</li> }
+    </ol>
+  </details>
+}
+
 view Ruler() {
   for second in 0..=@span / 1000 {
     x = across(second * 1000)
@@ -114,7 +125,7 @@ view Strokes(heard: [Stroke]) {
       cx={across(stroke.at)}
       cy={lane_middle(stroke.bell)}
       r={radius(stroke)}
-      data-tip="Stroke {i + 1}: {stroke.bell.title} at {seconds(stroke.at)}, loudness {stroke.loudness}"
+      data-tip={describe(i, stroke)}
     />
   }
 }
