@@ -11,7 +11,7 @@ const grid_width = last_notch * cell_width
 const grid_height = (highest / height_step + 1) * cell_height
 
 // A setting with this many strokes is drawn at full strength.
-const busiest = 18.0
+const busiest = 19.0
 
 fn left(notch: Notch) -> Int { margin + (notch - 1) * cell_width }
 
