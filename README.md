@@ -24,7 +24,7 @@ It's written in Stet, whose pages are experimental. It has been tried only in Ch
 
 The notebook remembers how many strokes each setting gave. It's saved in the browser, along with the
 requests that you've met and how you left the bells for each. **Copy link** shares a setting. A link
-opens in the last tab, and replaces your own bells there only if you change one of its settings.
+opens in the last tab, and replaces your own bells there only if you choose to save it.
 
 ## The rules
 

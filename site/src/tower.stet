@@ -57,6 +57,11 @@ pub fn borrow(shared: Plan) {
   @linked = shared
 }
 
+pub fn keep_borrowed() {
+  kept = @linked.take() else return
+  @saved.change(it => it.set_plan(none, kept))
+}
+
 pub fn give_back() {
   catch_bells()
   @linked = none
@@ -75,9 +80,12 @@ pub fn adjust(bell: Bell, setting: Setting) {
   if changed == @plan { return }
   catch_bells()
   study(bell)
-  open = @request
-  @saved.change(it => it.set_plan(open, changed))
-  if open is none { @linked = none }
+  if @borrowed is not none {
+    @linked = changed
+  } else {
+    open = @request
+    @saved.change(it => it.set_plan(open, changed))
+  }
 }
 
 fn catch_bells() {

@@ -80,7 +80,8 @@ view Leisure() {
       "Nobody is counting. Take all three to the top and hear them tumble, or hunt for a rhythm that you like."
     </p>
     if tower.borrowed is not none {
-      <p class="terms">"These bells came from a link. Changing one saves them over your own."</p>
+      <p class="terms">"These bells came from a link, and aren't saved."</p>
+      <button class="next" on.click={tower.keep_borrowed()}>"Save them in place of mine"</button>
       <button class="next" on.click={tower.give_back()}>"Back to my own bells"</button>
     }
   </article>

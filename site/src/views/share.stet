@@ -27,7 +27,7 @@ task open_link {
     toasts.show("That link's settings couldn't be read.", kind: :warning)
   }
 
-  // Otherwise a reload would open the link again, in place of whatever the player changes next.
+  // Otherwise a reload would open the link again, whatever the player had gone on to.
   router.replace("/")
 }
 

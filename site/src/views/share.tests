@@ -1,4 +1,4 @@
-import test_tabs { css, open_tab }
+import test_tabs { css, open_tab, role }
 import ../page_helpers { FakeSpeaker, readings, ring_to_the_end, set_bell, status }
 import ../sound/speaker { Speaker }
 
@@ -52,13 +52,24 @@ test "a link's bells are the ones that ring, until the player goes back to their
   expect tab.is_visible("Release the bells") and not tab.is_visible("Back to my own bells")
 }
 
-test "changing a link's bells makes them the player's own, as the letter warns" {
+test "a link's bells can be changed, and replace the player's own only when they ask" {
+  (is_kept, afterward) =
+    each((true, "10° 36 cm 0° 45 cm 50° 120 cm"), (false, "150° 40 cm 120° 90 cm 90° 120 cm"))
   tab = open_tab("/?bells=0.1-0.1-50.12")
-  warning = "These bells came from a link. Changing one saves them over your own."
-  expect tab.is_visible(warning)
   tab.type("Treble height", "10")
-  expect readings(tab) == "10° 36 cm 0° 45 cm 50° 120 cm" and not tab.is_visible(warning)
+  if is_kept { tab.click("Save them in place of mine") }
+  expect readings(tab) == "10° 36 cm 0° 45 cm 50° 120 cm"
+  expect tab.is_visible("These bells came from a link, and aren't saved.") == not is_kept
   tab.reload()
   tab.click("Ring for pleasure")
-  expect readings(tab) == "10° 36 cm 0° 45 cm 50° 120 cm"
+  expect readings(tab) == afterward
+}
+
+test "on a phone, the belfry stays under the finger that changes a link's bells" {
+  tab = open_tab("/?bells=0.1-0.1-50.12")
+  tab.resize(390, 800)
+  (belfry, height) = (role(:img, "The belfry"), tab.bounding_box(css(".post")).height)
+  tab.finger_down(belfry, 96.0, 270.0)
+  tab.finger_move(belfry, 96.0, 284.0)
+  expect tab.value("Treble height") == "20" and tab.bounding_box(css(".post")).height == height
 }
