@@ -1,4 +1,5 @@
 // How far a peal has been played.
+import ./bells { Bell }
 import ./peal { Peal }
 import ./strokes { Stroke }
 
@@ -24,6 +25,9 @@ pub fn Ringing.heard(self) -> [Stroke] { @peal.strokes[..@heard_count] }
 pub fn Ringing.is_over(self) -> Bool {
   // Nothing is left to sound, so a count that was right along the way can't pass for the whole.
   claim if result { @heard() == @peal.strokes }
+
+  // It ends when the last of its swings does, and no sooner or later.
+  claim result == every bell: Bell { @peal.swings.of(bell).size <= @elapsed }
 
   @elapsed == @peal.length
 }
