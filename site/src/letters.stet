@@ -11,7 +11,7 @@ pub fn letter(request: Request) -> Letter {
       plea: "The church clock has stopped again, and half the village is late for supper. Would you ring the hour by hand?",
       from: "Mr. Aldous, the sexton",
       terms: "Exactly seven strokes in all, from any bells.",
-      hint: "Ring once, and see how many strokes each bell gives. A lower bell gives fewer, and at 0° it stays out of it.",
+      hint: "Ring once, and see how many strokes each bell gives. A lower bell usually gives fewer, and at 0° it stays out of it.",
       thanks: "Seven on the dot. The soup is saved.",
     }
     :knocks => Letter {
