@@ -13,6 +13,17 @@ It's written in Stet, whose pages are experimental. It has been tried only in Ch
     stet prove             # proves the claims
     stet release           # writes the site to site/dist
 
+## Open questions for the owner
+
+- **Should every bounce sound?** A clapper that comes back to the rim from within 2° is taken to be
+  resting. The hardest such bounce would have a loudness of 12, while other strokes are heard at 1.
+  A limit on speed, in place of distance, would sound those, and would change some counts.
+- **Should a save that can't be read be announced?** The page opens as a new game without a word,
+  and the browser keeps the old text under `one-pull-per-bell.unread`. The page never writes such a
+  save itself.
+- **Should the sound lag more on a slow device?** Strokes are up to 6 ms out of rhythm at 24 frames
+  a second, and about 60 ms at 10. A longer lag would mend that, but part each note from its blow.
+
 ## Playing
 
 1. Read a request, or pick the last tab to ring for pleasure.
@@ -48,7 +59,7 @@ Where the brief was silent, these were decided:
 - The request for silence holds every bell at 90° or higher, or it could be met by doing nothing.
   A peal that starts lower isn't judged.
 - Each stroke that follows its own bell's last within 0.4 s is a double knock, so three quick
-  strokes count as two.
+  strokes would count as two. No setting gives three that quickly.
 - While the device has suspended the sound, as in a phone call, the bells swing on unheard. Those
   strokes are drawn and judged, and never sound later. Nor do the notes that it cut off.
 
@@ -58,7 +69,7 @@ The simulation gives a frame for each millisecond of a swing. Whatever its physi
 **proved** that:
 
 - Each bell's frames are the simulation's for that bell and its own setting in the plan, and start
-  at that height. A peal lasts just as long as its longest swing.
+  at that height. A peal ends just when its longest swing does. Where a swing ends is only tested.
 - A peal has a stroke for each time that a clapper reaches the rim after swinging clear of it, and
   no others. They're in order, and none is listed twice.
 - In a stroke's frame its clapper is on the rim. Between two strokes of one bell, it was more than
@@ -70,16 +81,18 @@ The simulation gives a frame for each millisecond of a swing. Whatever its physi
   most. The proof stops at that request, and says nothing of the sound.
 - A verdict is "met" exactly when the peal has ended, the request allows its heights, and its
   strokes fit the request's definition in `rules/requests.stet`. Recording a peal earns a request
-  only then, and never takes one away. Nothing else that's done to the progress changes what's been
-  earned, though what's loaded from the browser's storage is taken on trust.
+  only then, and never takes one away. Nor does setting the bells. What's loaded from the browser's
+  storage is taken on trust.
 - The request for silence is earned only by a peal with no strokes and every bell at 90° or higher.
   Its plan has them that high, whatever was saved.
 - A plan that its request allows comes back as it was set, and leaves the other requests' alone.
 - When a miss gives a count of strokes, that's how many were heard, and when it blames a stroke,
-  there is such a stroke. One that's said to clash or to be too loud really is.
+  there is such a stroke. One that's said to clash really does, and one that's said to be too loud
+  is over the limit that the miss gives.
 
 The compiler also **checks** that only `sound/playback.stet` advances a peal or asks the speaker for
-a note, that only `sound/speaker.stet` uses Web Audio, and that the page loads no recording.
+a note, that only `sound/speaker.stet` uses Web Audio, and that the page loads no recording. It
+checks too that a plan is saved only by changing a setting or choosing to save a link's bells.
 
 These are **only tested**:
 
@@ -88,16 +101,17 @@ These are **only tested**:
   each on its own bell, under 70 ms late and in rhythm to 2 ms. It also tries pitch, loudness,
   clipping, silence, muting, catching and a phone call. It renders offline at about 60 frames a
   second, and the call is simulated, so it doesn't hear a real device. Below about 30 frames a
-  second, the rhythm is rounded to frames. Nothing judges the timbre.
+  second, the rhythm is less exact. Nothing judges the timbre.
 - That each letter's terms are what's judged. `letters.tests` reads the numbers and bells out of the
   letter, and tries strokes on both sides of each limit. Any other change of wording fails it too.
 - The physics, including the speed of each impact. All 702 settings of a bell are run, to check
   that each swing dies away with no stroke still to come, that no hard blow is taken for resting,
   and that each stroke's loudness fits how fast its ball was moving.
 - That every request can be met, and that none is met by the bells that it opens with.
-- That the page rings the plan on its sliders, advances it by the clock, and judges it against the
-  request that it was rung for.
-- Which fault a miss reports, which stroke was out of turn, and its figures for knocks and waits.
+- That the page rings the plan on its sliders, advances it by the clock, pauses while it's hidden,
+  and judges it against the request that it was rung for.
+- Which fault a miss reports, which stroke was out of turn, the number or limit that it says was
+  wanted, and its figures for knocks and waits.
 - The picture, the timeline, the notebook, dragging, saving and links.
 
 Nothing checks the letters' hints.
@@ -116,6 +130,6 @@ has to stand in for part of the browser.
 | `letters.stet`, `words.stet` | What the villagers and the verdicts say |
 
 The page uses Stet's look, icons, tabs, dialog, toasts, tooltips and shortcuts. It leaves out
-extra/data_table, because the notebook is a chart of two settings with no rows to sort or filter. It
-also leaves out extra/gestures and extra/zoomable, which pan and zoom a whole picture, while here
-each finger holds its own bell.
+extra/data_table, because the notebook is a chart of two settings with no rows to sort or filter, and
+the list of strokes is a plain list in the order that they sounded. It also leaves out extra/gestures
+and extra/zoomable, which pan and zoom a whole picture, while here each finger holds its own bell.
