@@ -13,17 +13,6 @@ It's written in Stet, whose pages are experimental. It has been tried only in Ch
     stet prove             # proves the claims
     stet release           # writes the site to site/dist
 
-## Open questions for the owner
-
-- **Should every bounce sound?** A clapper that comes back to the rim from within 2° is taken to be
-  resting. The hardest such bounce would have a loudness of 12, while other strokes are heard at 1.
-  A limit on speed, in place of distance, would sound those, and would change some counts.
-- **Should a save that can't be read be announced?** The page opens as a new game without a word,
-  and the browser keeps the old text under `one-pull-per-bell.unread`. The page never writes such a
-  save itself.
-- **Should the sound lag more on a slow device?** Strokes are up to 6 ms out of rhythm at 24 frames
-  a second, and about 60 ms at 10. A longer lag would mend that, but part each note from its blow.
-
 ## Playing
 
 1. Read a request, or pick the last tab to ring for pleasure.
@@ -43,11 +32,28 @@ opens in the last tab, and replaces your own bells there only if you choose to s
   speed of the impact.
 - A clapper that rests against the rim counts as one stroke.
 - A request is judged from the exact sequence of strokes, and from nothing else.
+- A wait only moves a bell's strokes: they're the same strokes, as loud, each later by exactly the
+  wait.
+- Pencil marks are just where that bell's strokes fall when it's rung, and never show for a setting
+  that the notebook lacks. They make no sound and earn nothing.
+- The ghost's request is never earned by a peal in which a bell waited. There the waits stay at 0,
+  whatever was saved.
 
-Where the brief was silent, these were decided:
+A bell may wait from 0 to 6 seconds, in tenths:
 
-- The three bells are let go together, and a setting always gives the same peal.
-- Each clapper is tied in the middle until the release, so raising a bell makes no sound. The bell
+- One press starts the peal, and times count from it. A waiting bell stays at its height, silent,
+  with its clapper tied. A bell at 0° ignores its wait, and never lengthens the peal.
+- Strokes in the same millisecond all sound, and count in the order Treble, Middle, Tenor.
+- Hurry speeds up waits, hiding the tab pauses them, and changing one catches the bells.
+- The notebook takes a bell's count only once that bell has finished, under its height and clapper,
+  whatever its wait. Picking a square or dragging a bell leaves the wait alone.
+- Waits are saved with each request's bells. In a link, a wait other than 0 is its bell's third
+  number, in tenths, as in `?bells=70.2-110.4.15-50.12`. Old saves and links have waits of 0.
+
+Where the brief and the ticket were silent, these were decided:
+
+- A setting always gives the same peal.
+- Each clapper is tied in the middle until its bell goes, so raising a bell makes no sound. The bell
   is so much heavier that its clapper doesn't disturb it.
 - A clapper swings on after its bell has stopped, and may strike it once more. When it no longer
   can, it's tied again as it passes the middle.
@@ -58,10 +64,26 @@ Where the brief was silent, these were decided:
 - Where bells have to take turns, strokes less than 0.1 s apart are a clash.
 - The request for silence holds every bell at 90° or higher, or it could be met by doing nothing.
   A peal that starts lower isn't judged.
-- Each stroke that follows its own bell's last within 0.4 s is a double knock, so three quick
-  strokes would count as two. No setting gives three that quickly.
 - While the device has suspended the sound, as in a phone call, the bells swing on unheard. Those
   strokes are drawn and judged, and never sound later. Nor do the notes that it cut off.
+- Every slider is a setting, even on a bell at 0°. So moving any of them catches the bells, and
+  fades the last peal until it's moved back.
+- A link that spells out a wait of 0 is accepted.
+- In "Firing the bells", the volleys are the first three strokes and the last three.
+
+## Limits
+
+- A clapper that comes back to the rim from within 2° is silent. The hardest such bounce would have
+  a loudness of 12, while other strokes are heard at 1.
+- A save that can't be read opens as a new game, without a word. The browser keeps the old text
+  under `one-pull-per-bell.unread`.
+- A slow device gets no longer lag, so its strokes are up to 6 ms out of rhythm at 24 frames a
+  second, and about 60 ms at 10.
+- In an old save, 42 settings may read one too few in the notebook until they're rung again. Their
+  pencil marks are right.
+- Each stroke that follows its own bell's last within 0.4 s is a double knock, so three quick
+  strokes would count as two. No setting gives three that quickly.
+- Nothing checks the letters' hints.
 
 ## What's proved, and what's tested
 
@@ -113,8 +135,6 @@ These are **only tested**:
 - Which fault a miss reports, which stroke was out of turn, the number or limit that it says was
   wanted, and its figures for knocks and waits.
 - The picture, the timeline, the notebook, dragging, saving and links.
-
-Nothing checks the letters' hints.
 
 ## The code
 
