@@ -1,4 +1,4 @@
-// The three bells, and the two things that a player may set on each.
+// The three bells, and the three things that a player may set on each.
 import json { Json }
 
 // Each bell is the same shape at another size, so its parts are measured in its own `unit`, which
@@ -15,6 +15,7 @@ pub const hinge_depth = 4
 pub const highest = 170
 pub const height_step = 10
 pub const last_notch = 13
+pub const longest_wait = 60
 
 // The degrees through which a bell is raised. At 0 it hangs mouth down, and stays still.
 pub type Height = Int where 0 <= it <= highest and it % height_step == 0
@@ -22,11 +23,15 @@ pub type Height = Int where 0 <= it <= highest and it % height_step == 0
 // Each notch makes a clapper one unit longer.
 pub type Notch = Int where 1 <= it <= last_notch
 
+// The tenths of a second for which a bell is held after the release.
+pub type Wait = Int where 0 <= it <= longest_wait
+
+// All that decides how a bell swings. Its wait isn't here, so it can't affect that.
 pub data Setting { height: Height, notch: Notch }
 pub Setting is Json
 
-// How all three bells are set.
-pub data Plan { treble: Setting, middle: Setting, tenor: Setting }
+// How all three bells are set. The waits are in the order of Bell.all.
+pub data Plan { treble: Setting, middle: Setting, tenor: Setting, waits: [Wait; 3] = [0, 0, 0] }
 pub Plan is Json
 
 pub fn Setting.new(height: Height, notch: Notch) -> Setting { Setting { height, notch } }
@@ -52,11 +57,30 @@ pub fn Plan.set(edit self, bell: Bell, setting: Setting) {
     @of(other) == if other == bell { setting } else { (old self).of(other) }
   }
 
+  claim @waits == old @waits
+
   match bell {
     :treble => @treble = setting
     :middle => @middle = setting
     :tenor => @tenor = setting
   }
+}
+
+pub fn Plan.wait(self, bell: Bell) -> Wait { @waits[Int(bell)] }
+
+pub fn Plan.set_wait(edit self, bell: Bell, wait: Wait) {
+  claim every other: Bell {
+    @wait(other) == if other == bell { wait } else { (old self).wait(other) }
+  }
+
+  claim every other: Bell { @of(other) == (old self).of(other) }
+
+  @waits[Int(bell)] = wait
+}
+
+// The milliseconds from the release until a bell goes. One that's down has nothing to wait for.
+pub fn Plan.start(self, bell: Bell) -> Size {
+  if @of(bell).height == 0 { 0 } else { @wait(bell) * 100 }
 }
 
 pub fn Plan.is_all_down(self) -> Bool { Bell.all.all(bell => @of(bell).height == 0) }

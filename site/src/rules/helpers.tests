@@ -1,5 +1,9 @@
 import ./bells { Plan, Setting, height_step, highest, last_notch }
+import ./motion { longest_swing }
 import ./requests { Request }
+
+// No peal lasts this many milliseconds.
+pub const longest_peal = 6000 + longest_swing
 
 // Every way that one bell can be set.
 pub fn all_settings() -> List<Setting> {

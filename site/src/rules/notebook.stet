@@ -16,7 +16,7 @@ pub fn Notebook.count(self, bell: Bell, setting: Setting) -> Size? {
 pub fn Notebook.record(edit self, ringing: Ringing) {
   for bell in Bell.all {
     setting = ringing.peal.plan.of(bell)
-    if setting.height > 0 and ringing.peal.swings.of(bell).size <= ringing.elapsed {
+    if setting.height > 0 and ringing.peal.end(bell) <= ringing.elapsed {
       @counts[key(bell, setting)] = ringing.heard().count(stroke => stroke.bell == bell)
     }
   }

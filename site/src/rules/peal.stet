@@ -2,8 +2,9 @@
 // release, so it's the same at any frame rate, and is then played out by a Ringing.
 import ./bells { Bell, Plan }
 import ./motion { Frame, swing }
-import ./strokes { Stroke, is_genuine, listen, meets_at }
+import ./strokes { Stroke, delayed, is_genuine, listen, meets_at, merged, precedes }
 
+// Each bell's frames, from the end of its wait.
 pub type Swings { treble: List<Frame>, middle: List<Frame>, tenor: List<Frame> }
 
 pub fn Swings.of(self, bell: Bell) -> [Frame] {
@@ -24,20 +25,22 @@ pub type Peal {
   // Each bell swings as itself, from its own setting.
   claim every bell: Bell { identical(@swings.of(bell), swing(bell, @plan.of(bell))[..]) }
   // The strokes are the meetings of clappers and bells: all of them, once each, and in order.
-  claim every stroke in @strokes { is_genuine(stroke, @swings.of(stroke.bell)) }
+  claim every stroke in @strokes {
+    is_genuine(stroke, @swings.of(stroke.bell), @plan.start(stroke.bell))
+  }
   claim every bell: Bell {
     every at in 0..@swings.of(bell).size {
-      if meets_at(@swings.of(bell), at) { @strokes.any(it => it.bell == bell and it.at == at) }
+      if meets_at(@swings.of(bell), at) {
+        @strokes.any(it => it.bell == bell and it.at == @plan.start(bell) + at)
+      }
     }
   }
   claim every later in 0..@strokes.size {
-    every earlier in 0..later {
-      @strokes[earlier].at <= @strokes[later].at and @strokes[earlier] != @strokes[later]
-    }
+    every earlier in 0..later { precedes(@strokes[earlier], @strokes[later]) }
   }
-  // It lasts just as long as its longest swing.
-  claim every bell: Bell { @swings.of(bell).size <= @length }
-  claim any bell: Bell { @swings.of(bell).size == @length }
+  // It lasts just until its last swing has ended.
+  claim every bell: Bell { @plan.start(bell) + @swings.of(bell).size <= @length }
+  claim any bell: Bell { @plan.start(bell) + @swings.of(bell).size == @length }
 
 pub fn Peal.new(plan: Plan) -> Peal {
   claim result.plan == plan
@@ -48,19 +51,28 @@ pub fn Peal.new(plan: Plan) -> Peal {
     tenor: swing(:tenor, plan.tenor),
   }
 
-  var strokes =
-    listen(:treble, swings.treble) + listen(:middle, swings.middle) + listen(:tenor, swings.tenor)
-  strokes.sort_by(stroke => stroke.at)
-  length = max(swings.treble.size, max(swings.middle.size, swings.tenor.size))
-  Peal { plan, swings, strokes, length }
+  strokes = merged(
+    delayed(listen(:treble, swings.treble), plan.start(:treble)),
+    delayed(listen(:middle, swings.middle), plan.start(:middle)),
+    delayed(listen(:tenor, swings.tenor), plan.start(:tenor)),
+  )
+
+  ends = Bell.all.map(bell => plan.start(bell) + swings.of(bell).size)
+  Peal { plan, swings, strokes, length: max(ends[0], max(ends[1], ends[2])) }
 }
 
-// Where a bell and its clapper are at a moment. Once they've stopped, they hang straight down.
+// The milliseconds from the release until a bell and its clapper have finished.
+pub fn Peal.end(self, bell: Bell) -> Size { @plan.start(bell) + @swings.of(bell).size }
+
+// Where a bell and its clapper are at a moment. While they wait, they're as they were set, and once
+// they've stopped, they hang straight down.
 pub fn Peal.frame(self, bell: Bell, at: Size) -> Frame {
   // The picture is drawn from the same frames that the strokes were found in.
-  claim if at < @swings.of(bell).size { identical(result, @swings.of(bell)[at]) }
+  spec start = @plan.start(bell)
+  claim if start <= at < @end(bell) { identical(result, @swings.of(bell)[at - start]) }
+  claim if at < start { identical(result, @swings.of(bell)[0]) }
 
-  @swings.of(bell).get(at) else Frame { angle: 0.0, lean: 0, speed: 0 }
+  @swings.of(bell).get(max(at - @plan.start(bell), 0)) else Frame { angle: 0.0, lean: 0, speed: 0 }
 }
 
 // What a listener would notice if a peal went wrong. The rim is at 28°, and these use none of the
@@ -73,6 +85,9 @@ pub proof fn no_false_strokes(peal: Peal, first: Stroke, second: Stroke) {
 
   // One rest never gives two strokes: between them, the clapper was over 2° from the rim.
   claim if first.bell == second.bell and first.at < second.at {
-    any at in first.at..second.at { peal.swings.of(first.bell)[at].lean.abs() < 2600 }
+    any at in first.at..second.at { peal.frame(first.bell, at).lean.abs() < 2600 }
   }
+
+  // No bell strikes while it's waiting.
+  claim first.at >= peal.plan.start(first.bell)
 }

@@ -1,8 +1,7 @@
-import ./helpers { solution }
-import ./motion { longest_swing }
+import ./helpers { longest_peal, solution }
 import ./peal { Peal }
 
-fn rung(plan: Plan, milliseconds: Size = longest_swing) -> Ringing {
+fn rung(plan: Plan, milliseconds: Size = longest_peal) -> Ringing {
   var ringing = Ringing(Peal(plan))
   _ = ringing.advance(milliseconds)
   ringing
@@ -48,6 +47,23 @@ test "silence counts from 90 degrees, and not from 80" {
   expect ringing.peal.strokes.is_empty() and progress.met.size == met
 }
 
+test "a bell is noted only once its wait and its swing are over, and whatever its wait was" {
+  plan = Plan { ..Plan(Setting(60, 1), down, Setting(170, 13)), waits: [0, 0, 60] }
+  end = 6000 + Peal(Plan { ..plan, waits: [0, 0, 0] }).length
+  var progress = Progress()
+  progress.record(none, rung(plan, milliseconds: end - 1))
+  expect progress.notebook.count(:treble, plan.treble) == 3
+  expect progress.notebook.count(:tenor, plan.tenor) is none
+  progress.record(none, rung(plan, milliseconds: end))
+  expect progress.notebook.count(:tenor, plan.tenor) == 17
+}
+
+test "a plan's waits are saved with it" (plan: Plan) {
+  var progress = Progress()
+  progress.set_plan(:duet, plan)
+  expect json.decode<Progress>(json.encode(progress)).plan(:duet) == plan
+}
+
 test "each request keeps its own plan" {
   var progress = Progress()
   progress.set_plan(:duet, solution(:duet))
@@ -74,4 +90,5 @@ test "what an earlier visit saved is still understood" {
   progress = json.decode<Progress>(saved)
   expect progress.met == [Request.seven] and progress.notebook.count(:tenor, Setting(50, 12)) == 7
   expect progress.plan(none) == Plan(Setting(10, 1), Setting(20, 2), Setting(30, 3))
+  expect progress.plan(none).waits == [0, 0, 0]
 }

@@ -27,7 +27,9 @@ pub fn Ringing.is_over(self) -> Bool {
   claim if result { @heard() == @peal.strokes }
 
   // It ends when the last of its swings does, and no sooner or later.
-  claim result == every bell: Bell { @peal.swings.of(bell).size <= @elapsed }
+  claim result == every bell: Bell {
+    @peal.plan.start(bell) + @peal.swings.of(bell).size <= @elapsed
+  }
 
   @elapsed == @peal.length
 }

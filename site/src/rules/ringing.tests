@@ -1,5 +1,5 @@
 import ./bells { Bell, Plan, Setting }
-import ./motion { longest_swing }
+import ./helpers { longest_peal }
 
 const down = Setting { height: 0, notch: 1 }
 
@@ -37,6 +37,6 @@ test "a stroke sounds once its moment has passed, and not before" {
 test "a peal sounds the same however uneven the frames are" (plan: Plan, gaps: List<FrameGap>) {
   var ringing = Ringing(Peal(plan)), sounded = List<Stroke>()
   for gap in gaps { sounded.append(ringing.advance(gap)) }
-  sounded.append(ringing.advance(longest_swing))
+  sounded.append(ringing.advance(longest_peal))
   expect ringing.is_over() and sounded == Peal(plan).strokes
 }

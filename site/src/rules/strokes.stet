@@ -5,8 +5,24 @@ import ./motion { Frame, rim }
 pub const loudest = 100
 pub type Loudness = Int where 1 <= it <= loudest
 
-// `at` is in milliseconds from the release, so it's also the number of the stroke's frame.
+// `at` is in milliseconds. In one bell's swing it's the number of the stroke's frame, and in a peal
+// it counts from the release.
 pub data Stroke { bell: Bell, at: Size, loudness: Loudness }
+
+// Strokes in the same millisecond count in the order Treble, Middle, Tenor.
+pub spec fn precedes(first: Stroke, second: Stroke) -> Bool {
+  first.at < second.at or (first.at == second.at and Int(first.bell) < Int(second.bell))
+}
+
+pub fn delayed(strokes: [Stroke], milliseconds: Size) -> List<Stroke> {
+  strokes.map(stroke => Stroke { ..stroke, at: stroke.at + milliseconds })
+}
+
+pub fn merged(treble: [Stroke], middle: [Stroke], tenor: [Stroke]) -> List<Stroke> {
+  var strokes = treble + middle + tenor
+  strokes.sort_by(stroke => (stroke.at, Int(stroke.bell)))
+  strokes
+}
 
 // A clapper that comes to rest makes ever smaller bounces first. They all belong to one stroke, so
 // it has to get this far from the rim, which is two degrees, before it can strike again.
@@ -37,9 +53,11 @@ pub proof fn harder_is_louder(gentle: Size, hard: Size) {
   claim if gentle + 3 <= hard <= 297 { loudness_of(gentle) < loudness_of(hard) }
 }
 
-// Whether the clapper met its bell at that moment, with the impact that gives that loudness.
-pub spec fn is_genuine(stroke: Stroke, frames: [Frame]) -> Bool {
-  meets_at(frames, stroke.at) and stroke.loudness == loudness_of(frames[stroke.at].speed)
+// Whether the clapper met its bell at that moment, with the impact that gives that loudness. The
+// first frame is at `start`.
+pub spec fn is_genuine(stroke: Stroke, frames: [Frame], start: Int) -> Bool {
+  at = stroke.at - start
+  meets_at(frames, at) and stroke.loudness == loudness_of(frames[at].speed)
 }
 
 // Whether the strokes are in order, and the clapper swung clear between each one and the next.
@@ -51,7 +69,7 @@ spec fn are_separate(strokes: [Stroke], frames: [Frame]) -> Bool {
 
 pub fn listen(bell: Bell, frames: [Frame]) -> List<Stroke> {
   // There's a stroke whenever the clapper meets its bell, and at no other time.
-  claim every stroke in result { stroke.bell == bell and is_genuine(stroke, frames) }
+  claim every stroke in result { stroke.bell == bell and is_genuine(stroke, frames, 0) }
   claim every at in 0..frames.size {
     if meets_at(frames, at) { result.any(it => it.at == at) }
   }
@@ -63,7 +81,7 @@ pub fn listen(bell: Bell, frames: [Frame]) -> List<Stroke> {
   for at, frame in frames {
     invariant can_strike == is_free(frames, at)
     invariant every stroke in strokes {
-      stroke.bell == bell and stroke.at < at and is_genuine(stroke, frames)
+      stroke.bell == bell and stroke.at < at and is_genuine(stroke, frames, 0)
     }
 
     gap = rim - frame.lean.abs()

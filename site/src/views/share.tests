@@ -19,8 +19,16 @@ test "a copied link sets a friend's bells the same, and leaves their requests al
   expect readings(friend) == "70° 40 cm 110° 60 cm 50° 120 cm"
 }
 
+test "a link is copied as it came, with or without waits" {
+  bells = each("70.2-110.4.15-50.12", "70.2-110.4-50.12")
+  tab = open_tab("/?bells={bells}")
+  expect tab.texts(css(".letter h3")) == ["Ring for pleasure"]
+  tab.click("Copy link")
+  expect tab.copied()?.ends_with("/?bells={bells}") == true
+}
+
 test "a damaged link says so, and opens the game as usual" {
-  tab = open_tab("/?bells=900.1-0.1")
+  tab = open_tab("/?bells={each("900.1-0.1", "70.2-110.4.61-50.12")}")
   expect tab.is_visible("That link's settings couldn't be read.")
   expect tab.texts(css(".letter h3")) == ["Seven o'clock"]
 }
