@@ -66,7 +66,7 @@ pub fn letter(request: Request) -> Letter {
       title: "The ghost in the tower",
       plea: "A haunting is good for trade. Let them think that it's all over, and then let it toll again.",
       from: "Jory, at the Three Tuns",
-      terms: "A silence of five seconds or more between one stroke and the next.",
+      terms: "A silence of five seconds or more between one stroke and the next. No bell may wait, so every Wait stays at 0.",
       hint: "Take one bell to the very top, with a clapper a little longer than its silent one.",
       thanks: "Four pints dropped, and not a room free until spring.",
     }

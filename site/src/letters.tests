@@ -105,6 +105,10 @@ test "no other request has a height that its letter keeps quiet about" (request:
   expect (request.lowest > 0) == letter(request).terms.contains("°")
 }
 
+test "waits are barred just where the letter says so" (request: Request) {
+  expect request.may_wait == not letter(request).terms.contains("No bell may wait")
+}
+
 test "Miss Pym gets the turns that she asks for" {
   said = blanks(
     :duet,
@@ -145,7 +149,10 @@ test "the beekeeper gets the softness that he asks for" {
 }
 
 test "the innkeeper gets the pause that he asks for" {
-  said = blanks(:ghost, "A silence of _ seconds or more between one stroke and the next.")
+  said = blanks(
+    :ghost,
+    "A silence of _ seconds or more between one stroke and the next. No bell may wait, so every Wait stays at 0.",
+  )
   for wait in [milliseconds(said[0]) - 1, milliseconds(said[0]), 19_000] {
     is_long = wait >= milliseconds(said[0])
     expect meets(:ghost, rung(2, [:tenor], waits: [wait])) == is_long

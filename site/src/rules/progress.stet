@@ -25,7 +25,7 @@ pub fn Progress.new() -> Progress {
 }
 
 pub fn Progress.plan(self, request: Request?) -> Plan {
-  // Silence can't be had by leaving a bell down, whatever was saved.
+  // Silence can't be had by leaving a bell down, nor a haunting by a wait, whatever was saved.
   claim if request is some(asked) { asked.allows(result) }
 
   var plan = @plans.get(key(request)) else opening(request)
@@ -33,6 +33,7 @@ pub fn Progress.plan(self, request: Request?) -> Plan {
     plan.treble.height = max(plan.treble.height, asked.lowest)
     plan.middle.height = max(plan.middle.height, asked.lowest)
     plan.tenor.height = max(plan.tenor.height, asked.lowest)
+    if not asked.may_wait { plan.waits = [0, 0, 0] }
   }
 
   plan
@@ -57,6 +58,11 @@ pub fn Progress.record(edit self, request: Request?, ringing: Ringing) {
     ringing.peal.strokes.is_empty() and every bell: Bell { ringing.peal.plan.of(bell).height >= 90 }
   }
 
+  // Nor for a haunting, who held a bell back.
+  claim if @met.has(:ghost) and not (old @met).has(:ghost) {
+    every bell: Bell { ringing.peal.plan.start(bell) == 0 }
+  }
+
   @notebook.record(ringing)
   asked = request else return
   if verdict(asked, ringing) == :met and not @met.has(asked) { @met.push(asked) }
@@ -73,7 +79,7 @@ spec fn satisfies(request: Request, ringing: Ringing) -> Bool {
 }
 
 // There's no verdict until the bells are still, since one more stroke could change it. Nor is there
-// one on bells that started lower than the request allows.
+// one on bells that started lower or later than the request allows.
 pub fn verdict(request: Request, ringing: Ringing) -> Verdict? {
   claim (result is none) == not (ringing.is_over() and request.allows(ringing.peal.plan))
   claim (result == :met) == satisfies(request, ringing)

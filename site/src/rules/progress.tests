@@ -47,6 +47,21 @@ test "silence counts from 90 degrees, and not from 80" {
   expect ringing.peal.strokes.is_empty() and progress.met.size == met
 }
 
+test "the ghost's silence earns nothing if any one bell waited" {
+  (bell, tenths) = (each(Bell.treble, Bell.middle, Bell.tenor), each(0, 1, 60))
+  var plan = Plan(Setting(20, 7), Setting(20, 7), solution(:ghost).tenor), progress = Progress()
+  plan.set_wait(bell, tenths)
+  ringing = rung(plan)
+  progress.record(:ghost, ringing)
+  expect judge(:ghost, ringing.heard()) == :met and progress.met.has(:ghost) == (tenths == 0)
+}
+
+test "only the ghost's bells lose the waits that were saved" (request: Request?) {
+  var progress = Progress()
+  progress.set_plan(request, Plan { ..solution(:hush), waits: [1, 30, 60] })
+  expect progress.plan(request).waits == if request == :ghost { [0, 0, 0] } else { [1, 30, 60] }
+}
+
 test "a bell is noted only once its wait and its swing are over, and whatever its wait was" {
   plan = Plan { ..Plan(Setting(60, 1), down, Setting(170, 13)), waits: [0, 0, 60] }
   end = 6000 + Peal(Plan { ..plan, waits: [0, 0, 0] }).length

@@ -3,26 +3,30 @@ import json { Json }
 import ./bells { Bell, Height, Plan }
 import ./strokes { Stroke }
 
-// `lowest` is how high each bell has to start. It limits the controls, and which peals are judged.
-pub table Request | lowest: Height {
-  seven           | 0
-  knocks          | 0
-  steady          | 0
-  hush            | 90
-  duet            | 0
-  noon            | 0
-  gentle          | 0
-  ghost           | 0
-  wedding         | 0
+// `lowest` is how high each bell has to start, and `may_wait` is whether any may be held back. They
+// limit the controls, and which peals are judged.
+pub table Request | lowest: Height | may_wait: Bool {
+  seven           | 0              | true
+  knocks          | 0              | true
+  steady          | 0              | true
+  hush            | 90             | true
+  duet            | 0              | true
+  noon            | 0              | true
+  gentle          | 0              | true
+  ghost           | 0              | false
+  wedding         | 0              | true
 }
 
 pub Request is Json
 
 pub fn Request.allows(self, plan: Plan) -> Bool {
-  claim result
-    == (self != :hush or min(plan.treble.height, min(plan.middle.height, plan.tenor.height)) >= 90)
+  claim result == match self {
+    :hush => min(plan.treble.height, min(plan.middle.height, plan.tenor.height)) >= 90
+    :ghost => plan.waits == [0, 0, 0]
+    else => true
+  }
 
-  Bell.all.all(bell => plan.of(bell).height >= @lowest)
+  Bell.all.all(bell => plan.of(bell).height >= @lowest and (@may_wait or plan.wait(bell) == 0))
 }
 
 // The milliseconds between a stroke and the one before it.
