@@ -24,7 +24,7 @@ claim never uses Speaker.strike except [playback.advance]
 claim never uses Ringing.advance except [playback.advance]
 
 // Nothing saves over the bells that a player has set, except that player's own choice.
-claim never uses Progress.set_plan except [tower.adjust, tower.keep_borrowed]
+claim never uses Progress.set_plan except [tower.change_plan, tower.keep_borrowed]
 
 type Shortcut = release | hurry | mute | help
 

@@ -35,17 +35,22 @@ pub fn set_bell(tab: BrowserTab, bell: Str, height: Int, notch: Int) {
 }
 
 // Each bell's height and clapper, as the sliders' labels give them.
-pub fn readings(tab: BrowserTab) -> Text { tab.texts(css(".sliders b")).join(" ") }
+pub fn readings(tab: BrowserTab) -> Text { tab.texts(css(".sliders label b")).join(" ") }
+
+pub fn waits(tab: BrowserTab) -> List<Text> { tab.texts(css(".wait b")) }
+
+pub fn set_wait(tab: BrowserTab, bell: Str, tenths: Int) { tab.type("{bell} wait", "{tenths}") }
 
 pub fn ring_to_the_end(tab: BrowserTab) {
   tab.set_frame_rate(5)
   tab.click("Release the bells")
-  wait(26s)
+  wait(28s)
 }
 
 pub fn set_plan(tab: BrowserTab, plan: Plan) {
   for bell in Bell.all {
     set_bell(tab, bell.title, plan.of(bell).height, plan.of(bell).notch)
+    if tab.is_enabled("{bell.title} wait") { set_wait(tab, bell.title, plan.wait(bell)) }
   }
 }
 

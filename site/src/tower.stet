@@ -1,7 +1,7 @@
 // The state of the tower: the open request, how the bells are set, and the peal that's ringing or
 // was last rung.
 import storage
-import ./rules/bells { Bell, Height, Notch, Plan, Setting }
+import ./rules/bells { Bell, Height, Notch, Plan, Setting, Wait }
 import ./rules/motion { Frame }
 import ./rules/peal { Peal }
 import ./rules/progress { Progress }
@@ -23,6 +23,7 @@ pub live met_count = Request.all.count(it => @met.has(it))
 pub var request: Request? = @saved.value.next_request(none)
 pub live next_request = @saved.value.next_request(@request)
 pub live lowest = @request?.lowest else 0
+pub live may_wait = @request?.may_wait else true
 
 // A link's plan stands in for the player's own, unsaved, while they ring for pleasure.
 var linked: Plan? = none
@@ -73,10 +74,20 @@ pub fn set_height(bell: Bell, height: Height) { adjust(bell, Setting { ..@plan.o
 
 pub fn set_notch(bell: Bell, notch: Notch) { adjust(bell, Setting { ..@plan.of(bell), notch }) }
 
-// Each bell gets one pull, so a change can't steer a peal. It ends it.
 pub fn adjust(bell: Bell, setting: Setting) {
   var changed = copy @plan
   changed.set(bell, setting)
+  change_plan(bell, changed)
+}
+
+pub fn set_wait(bell: Bell, wait: Wait) {
+  var changed = copy @plan
+  changed.set_wait(bell, wait)
+  change_plan(bell, changed)
+}
+
+// Each bell gets one pull, so a change can't steer a peal. It ends it.
+fn change_plan(bell: Bell, changed: Plan) {
   if changed == @plan { return }
   catch_bells()
   study(bell)
@@ -147,6 +158,11 @@ pub fn toggle_hurry() { @is_hurried = not @is_hurried }
 pub fn notch(bell: Bell) -> Notch {
   if @is_ringing and @latest is some(ringing) { return ringing.peal.plan.of(bell).notch }
   @plan.of(bell).notch
+}
+
+// A bell is held, with its clapper tied, until the release and then until its wait is over.
+pub fn is_held(bell: Bell) -> Bool {
+  not @is_ringing or (@latest is some(ringing) and ringing.elapsed < ringing.peal.plan.start(bell))
 }
 
 // Where a bell and its clapper are now: swinging, or else held ready at their height.

@@ -21,7 +21,7 @@ test "each stroke is played once, at its loudness" {
   expect played == Peal(opening).strokes.map(stroke => (stroke.bell, stroke.loudness))
 }
 
-// Between them, these plans put each of the six sliders in each of its positions.
+// Between them, these plans put each height and clapper slider in each of its positions.
 test "whatever the sliders say is what's rung" {
   turn = each(0..18)
   settings = [0, 5, 11].map(ahead => Setting((turn + ahead) % 18 * 10, (turn + ahead) % 13 + 1))
@@ -96,4 +96,23 @@ test "whenever the tab is hidden, the peal goes on from where it was" {
   for i in heard_before..moments.size {
     expect 5000.0 <= moments[i] - released - F64(strokes[i].at) / speed <= 5140.0
   }
+}
+
+test "a wait is played at the peal's pace, and stops while the tab is hidden" {
+  tab = open_tab("/?bells=0.1-0.1-50.12.45")
+  tab.set_frame_rate(30)
+  (speed, pause) = (each(1.0, 3.0), each(0s, 10s))
+  if speed == 3.0 { tab.click("Hurry") }
+  released = F64(Clock.now().ms())
+  tab.click("Release the bells")
+  wait(1s)
+  if pause > 0s {
+    tab.hide()
+    wait(pause)
+    tab.show()
+  }
+
+  // Without a wait, this bell first strikes at 2.529 s.
+  wait(7s)
+  expect 0.0 <= Speaker.moments[0] - released - F64(pause.ms()) - 7029.0 / speed <= 140.0
 }

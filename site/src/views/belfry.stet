@@ -58,7 +58,7 @@ pub view Belfry() {
         bell={bell}
         notch={tower.notch(bell)}
         frame={tower.frame(bell)}
-        is_held={not tower.is_ringing}
+        is_held={tower.is_held(bell)}
       >
         <Sparks bell={bell}/>
       </HungBell>

@@ -1,7 +1,7 @@
-import test_tabs { BrowserTab, open_tab, role, wait }
+import test_tabs { BrowserTab, css, open_tab, role, wait }
 import ../rules/bells { Setting }
 import ../rules/motion { swing }
-import ../page_helpers { drawn_angle, number_in, readings }
+import ../page_helpers { drawn_angle, number_in, readings, waits }
 
 with test_tabs
 
@@ -36,6 +36,18 @@ test "catching the bells puts them back, with their clappers in the middle" {
   expect number_in(tab, ".bell-tenor .clapper", "transform", "rotate(", ")") == 0.0
 }
 
+test "a waiting bell stays at its height, tied, while the others swing" {
+  tab = open_tab("/?bells=60.1-0.1-170.13.60")
+  tab.set_frame_rate(10)
+  tab.click("Release the bells")
+  wait(5s)
+  expect drawn_angle(tab, "tenor").is_near(170.0, 1e-9) and drawn_angle(tab, "treble") < 50.0
+  expect number_in(tab, ".bell-tenor .clapper", "transform", "rotate(", ")") == 0.0
+  expect tab.count(css(".held")) == 1 and tab.count(css(".bell-tenor.held")) == 1
+  wait(2s)
+  expect drawn_angle(tab, "tenor") < 160.0 and tab.count(css(".held")) == 0
+}
+
 fn drag(tab: BrowserTab, from: (F64, F64), to: (F64, F64)) {
   tab.point_at(role(:img, "The belfry"), from.0, from.1)
   tab.pointer_down()
@@ -50,6 +62,12 @@ test "pulling a rope raises its bell, at any size of window" {
   expect readings(tab) == "110° 40 cm 110° 60 cm 50° 120 cm"
   drag(tab, (400.0, 300.0), (400.0, 10.0))
   expect readings(tab) == "110° 40 cm 0° 60 cm 50° 120 cm"
+}
+
+test "dragging a bell leaves its wait alone" {
+  tab = open_tab("/?bells=70.2.25-110.4-50.12")
+  drag(tab, (96.0, 270.0), (110.0, 298.0))
+  expect tab.value("Treble height") == "110" and waits(tab) == ["2.5 s", "0 s", "0 s"]
 }
 
 test "a bell can be turned by its body, as far as it will go" {

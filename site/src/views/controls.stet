@@ -1,7 +1,8 @@
 // The sliders under each bell, and the button that lets them all go.
 import icons { Icon }
-import ../rules/bells { Bell, Height, Notch, height_step, highest, last_notch }
+import ../rules/bells { Bell, Height, Notch, Wait, height_step, highest, last_notch, longest_wait }
 import ../tower
+import ../words { seconds }
 
 pub view Sliders() {
   <div class="sliders">
@@ -42,7 +43,46 @@ view BellSliders(bell: Bell) {
       />
       <b>{@length}</b>
     </label>
+    <WaitSlider bell={bell}/>
   </div>
+}
+
+// The slider's steps are too fine for a finger, so a button at each end moves it by one.
+view WaitSlider(bell: Bell) {
+  live wait = tower.plan.wait(bell)
+
+  <div class="wait">
+    <label for="wait-{bell.name}">"Wait"</label>
+    <Nudge bell={bell} to={Wait.of(@wait - 1)} aria-label="{bell.title} 0.1 s sooner">
+      <Icon name={icons.minus}/>
+    </Nudge>
+    <input
+      id="wait-{bell.name}"
+      type="range"
+      aria-label="{bell.title} wait"
+      aria-valuetext="{F64(@wait) / 10.0} seconds"
+      min="0"
+      max={longest_wait}
+      disabled={not tower.may_wait}
+      value={@wait}
+      on.input={tower.set_wait(bell, value)}
+    />
+    <Nudge bell={bell} to={Wait.of(@wait + 1)} aria-label="{bell.title} 0.1 s later">
+      <Icon name={icons.plus}/>
+    </Nudge>
+    <b>{seconds(@wait * 100)}</b>
+  </div>
+}
+
+view Nudge(bell: Bell, to: Wait?, children: view(), ...button) {
+  <button
+    class="nudge"
+    disabled={to is none or not tower.may_wait}
+    on.click={if to is some(wait) { tower.set_wait(bell, wait) }}
+    ...
+  >
+    children()
+  </button>
 }
 
 // The second half of a double click mustn't undo the first.

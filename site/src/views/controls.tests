@@ -1,5 +1,5 @@
-import test_tabs { css, open_tab, wait }
-import ../page_helpers { FakeSpeaker, readings, ring_to_the_end, set_bell }
+import test_tabs { css, open_blank_tab, open_tab, wait }
+import ../page_helpers { FakeSpeaker, readings, ring_to_the_end, set_bell, set_wait, status, waits }
 import ../sound/speaker { Speaker }
 
 with test_tabs, Speaker = FakeSpeaker {}
@@ -99,4 +99,74 @@ test "a keyboard can find out what Hurry does, as a pointer can" {
   tab.press_in("Release the bells", "tab")
   wait(1s)
   expect tab.is_focused("Hurry") and tab.is_visible("The same strokes, three times as fast")
+}
+
+test "each bell has its own wait, which is saved with its request's bells" {
+  tab = open_tab("/")
+  expect waits(tab) == ["0 s", "0 s", "0 s"]
+  for (bell, tenths) in [("Treble", 1), ("Middle", 15), ("Tenor", 60)] {
+    set_wait(tab, bell, tenths)
+  }
+
+  tab.click("2. Knock, knock")
+  expect waits(tab) == ["0 s", "0 s", "0 s"]
+  tab.reload()
+  expect waits(tab) == ["0.1 s", "1.5 s", "6 s"]
+  expect readings(tab) == "70° 40 cm 110° 60 cm 50° 120 cm"
+}
+
+test "the buttons beside a wait reach every tenth, and stop at the ends" {
+  tab = open_tab("/")
+  expect tab.is_disabled("Middle 0.1 s sooner")
+  for tenths in 1..=60 {
+    tab.click("Middle 0.1 s later")
+    expect tab.value("Middle wait") == "{tenths}"
+  }
+
+  expect tab.is_disabled("Middle 0.1 s later")
+  tab.double_click("Middle 0.1 s sooner")
+  expect waits(tab) == ["0 s", "5.8 s", "0 s"]
+}
+
+test "on a phone, either way up, those buttons are large enough for a finger" {
+  tab = open_blank_tab()
+  tab.add_touch_screen()
+  tab.visit("/")
+  (width, height) = each((340, 700), (844, 390))
+  tab.resize(width, height)
+  for name in ["Tenor 0.1 s sooner", "Tenor 0.1 s later"] {
+    expect tab.bounding_box(name).width >= 44.0 and tab.bounding_box(name).height >= 44.0
+  }
+
+  tab.tap("Tenor 0.1 s later")
+  expect waits(tab) == ["0 s", "0 s", "0.1 s"] and not tab.overflows_horizontally(css(".tower"))
+}
+
+test "changing a wait catches the bells" {
+  tab = open_tab("/")
+  tab.click("Release the bells")
+  wait(1500ms)
+  if each(true, false) { set_wait(tab, "Tenor", 30) } else { tab.click("Tenor 0.1 s later") }
+  wait(20s)
+  expect status(tab).contains("Caught after 3 strokes.") and Speaker.strike.calls.size == 3
+}
+
+test "the ghost's bells can't be made to wait, even by a save" {
+  tab = open_blank_tab()
+  saved = """
+    \{"plans":\{"ghost":\{"treble":\{"height":0,"notch":1},"middle":\{"height":0,"notch":1},
+    "tenor":\{"height":50,"notch":12},"waits":[0,0,60]}}}
+    """
+  tab.store(:local, "one-pull-per-bell", saved)
+  tab.visit("/")
+  expect tab.is_enabled("Tenor wait") and tab.is_enabled("Tenor 0.1 s later")
+  tab.click("8. The ghost in the tower")
+  expect readings(tab) == "0° 36 cm 0° 45 cm 50° 120 cm" and waits(tab) == ["0 s", "0 s", "0 s"]
+  for bell in ["Treble", "Middle", "Tenor"] {
+    expect ["wait", "0.1 s sooner", "0.1 s later"].all(name => tab.is_disabled("{bell} {name}"))
+  }
+
+  tab.click("Release the bells")
+  wait(2600ms)
+  expect Speaker.strike.calls.size == 1
 }

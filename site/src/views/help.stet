@@ -5,7 +5,7 @@ pub view Help(on.close, children: view()) {
   <dialog.Dialog class="help" aria-label="How it works" on.close={on.close()}>
     <h2 tabindex="-1" autofocus>"How it works"</h2>
     <p>
-      "Set how high each bell starts and how long its clapper is, and then let all three go. "
+      "Set how high each bell starts, how long its clapper is and how long it waits, and then release them. "
       "That's your one pull. From there on, it's up to gravity."
     </p>
     <dl class="kinds">

@@ -1,5 +1,5 @@
 import test_tabs { BrowserTab, css, open_tab, role, wait }
-import ../page_helpers { FakeSpeaker, readings, ring_to_the_end, set_bell }
+import ../page_helpers { FakeSpeaker, readings, ring_to_the_end, set_bell, set_wait, waits }
 import ../sound/speaker { Speaker }
 
 with test_tabs, Speaker = FakeSpeaker {}
@@ -50,4 +50,12 @@ test "a square below the request's lowest height can't be picked" {
   tab.click("4. The baby's asleep")
   tab.click(css(`.square[data-tip="80°, 64 cm"]`))
   expect readings(tab) == "90° 48 cm 90° 90 cm 90° 66 cm"
+}
+
+test "picking a square leaves the wait alone" {
+  tab = open_tab("/")
+  set_wait(tab, "Middle", 15)
+  tab.click(css(`.square[data-tip="140°, 95 cm"]`))
+  expect readings(tab) == "70° 40 cm 140° 95 cm 50° 120 cm"
+    and waits(tab) == ["0 s", "1.5 s", "0 s"]
 }

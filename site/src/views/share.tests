@@ -1,5 +1,5 @@
 import test_tabs { css, open_tab, role }
-import ../page_helpers { FakeSpeaker, readings, ring_to_the_end, set_bell, status }
+import ../page_helpers { FakeSpeaker, readings, ring_to_the_end, set_bell, status, waits }
 import ../sound/speaker { Speaker }
 
 with test_tabs, Speaker = FakeSpeaker {}
@@ -20,9 +20,9 @@ test "a copied link sets a friend's bells the same, and leaves their requests al
 }
 
 test "a link is copied as it came, with or without waits" {
-  bells = each("70.2-110.4.15-50.12", "70.2-110.4-50.12")
+  (bells, middle) = each(("70.2-110.4.15-50.12", "1.5 s"), ("70.2-110.4-50.12", "0 s"))
   tab = open_tab("/?bells={bells}")
-  expect tab.texts(css(".letter h3")) == ["Ring for pleasure"]
+  expect readings(tab) == "70° 40 cm 110° 60 cm 50° 120 cm" and waits(tab) == ["0 s", middle, "0 s"]
   tab.click("Copy link")
   expect tab.copied()?.ends_with("/?bells={bells}") == true
 }
