@@ -15,7 +15,7 @@ import ./views/notebook_chart { NotebookChart }
 import ./views/post { Post }
 import ./views/share { ShareButton }
 import ./views/status { Status }
-import ./views/timeline { StrokeList, Timeline }
+import ./views/timeline { StrokeLists, Timeline }
 
 with Speaker = WebSpeaker {}
 
@@ -59,7 +59,7 @@ view Page() {
       <Sliders/>
       <ReleaseBar><Status/></ReleaseBar>
       <Timeline/>
-      <StrokeList/>
+      <StrokeLists/>
     </div>
     <NotebookChart/>
     if @shows_help {

@@ -11,6 +11,10 @@ pub fn describe(index: Int, stroke: Stroke) -> Text {
   "Stroke {index + 1}: {stroke.bell.title} at {seconds(stroke.at)}, loudness {stroke.loudness}"
 }
 
+pub fn describe_mark(index: Int, mark: Stroke) -> Text {
+  "Mark {index + 1}: {mark.bell.title} at {seconds(mark.at)}"
+}
+
 pub fn explain(fault: Fault, strokes: [Stroke]) -> Text {
   match fault {
     :wrong_count(heard, wanted) if heard > wanted =>

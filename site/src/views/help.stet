@@ -24,6 +24,10 @@ pub view Help(on.close, children: view()) {
       "A clapper that stays against the rim counts as one stroke. "
       "A request is judged once the bells are still, from the strokes on the timeline."
     </p>
+    <p>
+      "Once the notebook has a bell's height and clapper, hollow pencil marks show where its strokes will fall. "
+      "A wait moves them all later, and changes nothing else."
+    </p>
     children()
     <button class="primary" on.click={on.close()}>"Back to the bells"</button>
   </dialog.Dialog>

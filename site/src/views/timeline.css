@@ -11,17 +11,22 @@ text { fill: var(--dim); font-size: 11px; text-anchor: middle }
 polyline { fill: none; stroke: var(--bell); opacity: .35; vector-effect: non-scaling-stroke }
 .thread { stroke: var(--cream); opacity: .3 }
 .stroke { fill: var(--bell); stroke: #191622 }
+.mark { fill: none; stroke: var(--bell); stroke-width: 1.2; pointer-events: all; vector-effect: non-scaling-stroke }
 .culprit { fill: none; stroke: #ff6b6b; stroke-width: 2; stroke-dasharray: 4 2; pointer-events: none }
 .playhead { stroke: var(--cream); stroke-width: 1.5 }
 
-.waiting { position: absolute; inset: 10px 26px 26px 7.5rem; display: grid; place-items: center; margin: 0; color: var(--dim); text-align: center }
+.unheard { position: absolute; grid-area: 1 / 2 / 2 / 3; top: 0; right: 6px; translate: 0 -50%; margin: 0; color: var(--dim); font-size: .85rem; font-style: italic; pointer-events: none }
 
-.stroke-list { margin: 0; padding: 0 16px 6px; border: 0; border-radius: 0; background: #191622; color: var(--dim); font-size: .85rem }
-.stroke-list summary { width: fit-content; min-height: 28px; padding: 0; gap: 8px; color: inherit; font-weight: 400 }
-.stroke-list ol { columns: 17rem; margin: 0; padding: 0; list-style: none; color: var(--cream) }
-.stroke-list li, .stroke-list p { margin: 0 }
+.lists { display: flex; flex-wrap: wrap; align-items: baseline; gap: 0 24px; padding: 0 16px 6px; background: #191622; color: var(--dim); font-size: .85rem }
+.lists details { margin: 0; padding: 0; border: 0; border-radius: 0; background: none }
+.lists details[open] { flex: 1 1 17rem }
+.lists summary { width: fit-content; min-height: 28px; padding: 0; gap: 8px; color: inherit; font-weight: 400 }
+.lists ol { columns: 17rem; margin: 0; padding: 0; list-style: none; color: var(--cream) }
+.lists li, .lists p { margin: 0 }
+.lists .empty-note { margin-inline-start: auto }
 
 @media (max-width: 680px) {
   .timeline { grid-template-columns: 4.6rem 1fr; padding-inline: 14px 18px }
+  .lists .empty-note { order: -1; flex-basis: 100% }
   circle { scale: .6; transform-box: fill-box; transform-origin: center }
 }

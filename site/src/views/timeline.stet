@@ -1,16 +1,20 @@
-// The strokes that have been heard, in a lane for each bell.
+// The strokes that have been heard and the pencil marks for those to come, in a lane for each bell.
+import ../pencil
 import ../rules/bells { Bell }
 import ../rules/strokes { Stroke }
 import ../tower
-import ../words { describe, stroke_count }
+import ../words { describe, describe_mark, stroke_count }
 
 const lane_height = 40
 
 // A swing's trace has a point for each of this many frames.
 const trace_step = 50
 
-// The milliseconds that the timeline covers: the whole peal, up to the next five seconds.
-live span = (tower.latest?.peal.length else 15_000).ceil_div(5000) * 5000
+// The milliseconds that the timeline covers: the whole peal and every mark, up to the next five
+// seconds.
+live span = max(tower.latest?.peal.length else 15_000, pencil.all_marks.last()?.at else 0)
+    .ceil_div(5000)
+  * 5000
 
 // The timeline stretches to any width, so times are placed as percentages.
 fn across(at: Int) -> Text { "{F64(at * 100) / F64(@span)}%" }
@@ -47,6 +51,7 @@ pub view Timeline() {
     >
       <Ruler/>
       for bell in Bell.all { <Trace bell={bell}/> }
+      <Marks/>
       <Strokes heard={tower.heard}/>
       if tower.verdict is :missed(fault) and fault.culprit() is some(index) {
         stroke = tower.heard[index]
@@ -66,21 +71,38 @@ pub view Timeline() {
         />
       }
     </svg>
-    if tower.latest is none {
-      <p class="waiting">"Each stroke will be drawn here as you hear it."</p>
+    for bell in Bell.all {
+      if pencil.is_unheard(bell) {
+        <p class="unheard bell-{bell.name}" style.margin-top="{lane_middle(bell)}px">
+          <span class="sr-only">"{bell.title}: "</span>
+          <span>"Not heard yet"</span>
+        </p>
+      }
     }
   </section>
 }
 
-// What the dots' tooltips say, for a keyboard, a finger or a screen reader.
-pub view StrokeList() {
-  <details class="stroke-list">
-    <summary>"List the strokes"</summary>
-    if tower.heard.is_empty() { <p>"Nothing has been heard."</p> }
-    <ol>
-      for i, stroke in tower.heard key i { <li>{describe(i, stroke)}</li> }
-    </ol>
-  </details>
+// What the tooltips say, for a keyboard, a finger or a screen reader.
+pub view StrokeLists() {
+  <div class="lists">
+    <details class="stroke-list">
+      <summary>"List the strokes"</summary>
+      if tower.heard.is_empty() { <p>"Nothing has been heard."</p> }
+      <ol>
+        for i, stroke in tower.heard key i { <li>{describe(i, stroke)}</li> }
+      </ol>
+    </details>
+    <details class="mark-list">
+      <summary>"List the pencil marks"</summary>
+      if pencil.all_marks.is_empty() { <p>"The notebook has no strokes for these settings."</p> }
+      <ol>
+        for i, mark in pencil.all_marks key i { <li>{describe_mark(i, mark)}</li> }
+      </ol>
+    </details>
+    if tower.latest is none {
+      <p class="empty-note">"Each stroke will be drawn here as you hear it."</p>
+    }
+  </div>
 }
 
 view Ruler() {
@@ -105,6 +127,19 @@ view Trace(bell: Bell) {
   >
     <polyline points={trace(bell, @points)}/>
   </svg>
+}
+
+// A mark is a ring, which its stroke's dot will just fit inside.
+view Marks() {
+  for i, mark in pencil.all_marks key i {
+    <circle
+      class="mark bell-{mark.bell.name}"
+      cx={across(mark.at)}
+      cy={lane_middle(mark.bell)}
+      r={radius(mark) + 2.0}
+      data-tip={describe_mark(i, mark)}
+    />
+  }
 }
 
 view Strokes(heard: [Stroke]) {
