@@ -42,6 +42,9 @@ pub live is_ringing = release.running
 pub live elapsed: Size = @latest?.elapsed else 0
 pub live heard: List<Stroke> = if @latest is some(ringing) { ringing.heard() } else { [] }
 
+// Whether the peal on show is over, and was rung with other settings than these.
+pub live is_outdated = not @is_ringing and @latest is some(ringing) and ringing.peal.plan != @plan
+
 pub live verdict = progress.verdict(try @request, try @latest)
 
 // A peal is only ever judged against the request that it was rung for.

@@ -148,7 +148,8 @@ test "changing a wait catches the bells" {
   wait(1500ms)
   if each(true, false) { set_wait(tab, "Tenor", 30) } else { tab.click("Tenor 0.1 s later") }
   wait(20s)
-  expect status(tab).contains("Caught after 3 strokes.") and Speaker.strike.calls.size == 3
+  expect status(tab).starts_with("Last peal: Caught after 3 strokes.")
+    and Speaker.strike.calls.size == 3
 }
 
 test "the ghost's bells can't be made to wait, even by a save" {

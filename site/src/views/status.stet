@@ -1,4 +1,5 @@
 // One sentence on how the peal went, or on what to do next.
+import ../rules/ringing { Ringing }
 import ../tower
 import ../words { explain, stroke_count }
 
@@ -6,6 +7,10 @@ fn sentence() -> Text {
   if tower.is_ringing { return "Listen…" }
   if tower.plan.is_all_down() { return "Raise at least one bell." }
   ringing = tower.latest else return "Drag a bell, its rope or its clapper, and then release."
+  if tower.is_outdated { "Last peal: {outcome(ringing)}" } else { outcome(ringing) }
+}
+
+fn outcome(ringing: Ringing) -> Text {
   count = stroke_count(tower.heard.size)
   match tower.verdict {
     :met => "Just what was asked for!"

@@ -13,6 +13,8 @@ polyline { fill: none; stroke: var(--bell); opacity: .35; vector-effect: non-sca
 .stroke { fill: var(--bell); stroke: #191622 }
 .mark { fill: none; stroke: var(--bell); stroke-width: 1.2; pointer-events: all; vector-effect: non-scaling-stroke }
 .culprit { fill: none; stroke: #ff6b6b; stroke-width: 2; stroke-dasharray: 4 2; pointer-events: none }
+.outdated :is(.stroke, .culprit) { opacity: .3 }
+.outdated :is(.thread, polyline) { opacity: .12 }
 .playhead { stroke: var(--cream); stroke-width: 1.5 }
 
 .unheard { position: absolute; grid-area: 1 / 2 / 2 / 3; top: 0; right: 6px; translate: 0 -50%; margin: 0; color: var(--dim); font-size: .85rem; font-style: italic; pointer-events: none }

@@ -36,7 +36,7 @@ fn trace(bell: Bell, points: Size) -> Text {
 }
 
 pub view Timeline() {
-  <section class="timeline" aria-label="What was heard">
+  <section class="timeline" class.outdated={tower.is_outdated} aria-label="What was heard">
     <ul class="tallies">
       for bell in Bell.all {
         <li class="bell-{bell.name}">

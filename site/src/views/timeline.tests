@@ -1,5 +1,7 @@
 import test_tabs { BrowserTab, css, open_tab, role, wait }
-import ../page_helpers { FakeSpeaker, number_in, ring_to_the_end, set_bell, set_wait, waits }
+import ../page_helpers {
+  FakeSpeaker, number_in, ring_to_the_end, set_bell, set_wait, status, waits,
+}
 import ../sound/speaker { Speaker }
 
 with test_tabs, Speaker = FakeSpeaker {}
@@ -215,4 +217,27 @@ test "a lane says that it's unheard in that lane" {
     expect (words.y + words.height / 2.0 - lanes.y).is_near(20.0 + 40.0 * F64(i), 1.0)
     expect lanes.x < words.x and words.x + words.width < lanes.x + lanes.width
   }
+}
+
+test "the last peal is faded, and called the last, for just as long as a setting differs" {
+  tab = ring_for_pleasure((0, 1), (50, 11), (0, 1))
+  ring_to_the_end(tab)
+  for (slider, other, same) in [("wait", 15, 0), ("height", 60, 50), ("clapper", 12, 11)] {
+    tab.type("Middle {slider}", "{other}")
+    expect status(tab) == "Last peal: That was 8 strokes."
+    expect tab.count(css(".outdated .stroke")) == 8
+    tab.type("Middle {slider}", "{same}")
+    expect status(tab) == "That was 8 strokes." and tab.count(css(".outdated")) == 0
+  }
+}
+
+test "a peal that's still ringing isn't faded by another tab's sliders" {
+  (tab, other) = (open_tab("/"), open_tab("/"))
+  tab.click("Release the bells")
+  set_wait(other, "Tenor", 60)
+  wait(3s)
+  expect status(tab) == "Listen…" and tab.count(css(".outdated")) == 0
+  expect tab.count(css(".stroke.bell-tenor")) == 1 and tab.count(css(".held")) == 0
+  tab.click("Catch the bells")
+  expect status(tab).starts_with("Last peal: Caught") and tab.count(css(".outdated")) == 1
 }
