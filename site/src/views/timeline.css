@@ -25,10 +25,14 @@ polyline { fill: none; stroke: var(--bell); opacity: .35; vector-effect: non-sca
 .lists summary { width: fit-content; min-height: 28px; padding: 0; gap: 8px; color: inherit; font-weight: 400 }
 .lists ol { columns: 17rem; margin: 0; padding: 0; list-style: none; color: var(--cream) }
 .lists li, .lists p { margin: 0 }
-.lists .empty-note { margin-inline-start: auto }
+.lists > .empty-note { order: 1; margin-inline-start: auto }
 
 @media (max-width: 680px) {
   .timeline { grid-template-columns: 4.6rem 1fr; padding-inline: 14px 18px }
-  .lists .empty-note { order: -1; flex-basis: 100% }
+  .lists { display: contents }
+  .lists > :is(details, .empty-note) { order: 0; margin: 0; padding: 0 14px 6px; background: #191622 }
+
+  /* The marks are listed below the sliders, which they'd push from under a finger as they came and went. */
+  .lists > .mark-list { order: 2; padding-top: 6px }
   circle { scale: .6; transform-box: fill-box; transform-origin: center }
 }

@@ -85,6 +85,9 @@ pub view Timeline() {
 // What the tooltips say, for a keyboard, a finger or a screen reader.
 pub view StrokeLists() {
   <div class="lists">
+    if tower.latest is none {
+      <p class="empty-note">"Each stroke will be drawn here as you hear it."</p>
+    }
     <details class="stroke-list">
       <summary>"List the strokes"</summary>
       if tower.heard.is_empty() { <p>"Nothing has been heard."</p> }
@@ -99,9 +102,6 @@ pub view StrokeLists() {
         for i, mark in pencil.all_marks key i { <li>{describe_mark(i, mark)}</li> }
       </ol>
     </details>
-    if tower.latest is none {
-      <p class="empty-note">"Each stroke will be drawn here as you hear it."</p>
-    }
   </div>
 }
 

@@ -241,3 +241,17 @@ test "a peal that's still ringing isn't faded by another tab's sliders" {
   tab.click("Catch the bells")
   expect status(tab).starts_with("Last peal: Caught") and tab.count(css(".outdated")) == 1
 }
+
+test "on a phone, a slider stays under the finger as the list of marks grows and shrinks" {
+  tab = ring_for_pleasure((0, 1), (50, 11), (0, 1))
+  tab.resize(390, 800)
+  ring_to_the_end(tab)
+  var places = List<F64>()
+  for (height, marks) in [(50, 8), (60, 0)] {
+    tab.type("Middle height", "{height}")
+    expect listed_marks(tab).size == marks
+    places.push(tab.bounding_box("Middle height").y - tab.bounding_box(css(".tower")).y)
+  }
+
+  expect places[0] == places[1]
+}
