@@ -78,5 +78,29 @@ pub fn letter(request: Request) -> Letter {
       hint: "Find two strokes for each bell, with short clappers at about 60° or 70°. A shorter clapper speaks sooner.",
       thanks: "Everybody cried, even the sexton. There's cake on the stairs.",
     }
+    :angelus => Letter {
+      title: "The Angelus",
+      plea: "The sisters in the far field stop their hoeing for it. Do leave us time for a prayer between the bells.",
+      from: "Sister Bride, at the priory",
+      terms: "Three from the Treble, then three from the Middle, then three from the Tenor, and nothing more. Leave at least 1.5 seconds between one bell's last and the next bell's first.",
+      hint: "Ring once for the pencil marks, and then move them along with the waits. If six seconds isn't enough, find a Tenor that speaks later.",
+      thanks: "Every hoe stopped, and even the goat looked thoughtful.",
+    }
+    :firing => Letter {
+      title: "Firing the bells",
+      plea: "It's twins! I'd fire a salute for each, but they've taken my cannon away. Can you make the bells go off together?",
+      from: "Colonel Bagshot, retired",
+      terms: "Six strokes, in two volleys of three. Each volley has all three bells in any order, and takes 0.1 seconds at most from first to last.",
+      hint: "Find two strokes for each bell that are 0.7 or 0.8 seconds apart, at about 60° or 70°. Then line up their pencil marks with the waits.",
+      thanks: "Capital! Two slates off the roof, and both babies saluted.",
+    }
+    :back_rounds => Letter {
+      title: "Back rounds",
+      plea: "Bells rung backward are the old alarm for a fire. There isn't one, but the brigade could do with the practice.",
+      from: "Dot Ember, the fire warden",
+      terms: "Tenor, Middle, Treble, three times over and nothing more, each stroke at least 0.2 seconds after the one before.",
+      hint: "Find three evenly spaced strokes for each bell, at about 90° or 100°. Let the Tenor go first, and make the Treble wait longest.",
+      thanks: "Out in four minutes, and one of them brought a bucket.",
+    }
   }
 }

@@ -171,3 +171,56 @@ test "the couple get the rounds that they ask for" {
 
   expect meets(:wedding, rung(6, round + order)) == (order == round)
 }
+
+test "the sisters get the threes and the pauses that they ask for" {
+  said = blanks(
+    :angelus,
+    "Three from the _, then three from the _, then three from the _, and nothing more. Leave at least _ seconds between one bell's last and the next bell's first.",
+  )
+  (wanted, pause) = (said[..3].map(word => bell_named(word)), milliseconds(said[3]))
+  order = [Bell.all[each(0..3)], Bell.all[each(0..3)], Bell.all[each(0..3)]].list()
+  bells = order.flat_map(bell => List.filled(3, bell))
+  for count in 0..19 {
+    expect meets(:angelus, rung(count, bells, waits: [1, 1, pause]))
+      == (count == 9 and order == wanted)
+    expect not meets(:angelus, rung(count, bells, waits: [1, 1, pause, 1, 1, pause - 1]))
+    expect not meets(:angelus, rung(count, bells, waits: [1, 1, pause - 1, 1, 1, pause]))
+  }
+}
+
+test "the colonel gets the volleys that he asks for" {
+  said = blanks(
+    :firing,
+    "_ strokes, in two volleys of three. Each volley has all three bells in any order, and takes _ seconds at most from first to last.",
+  )
+  (wanted, limit) = (number(said[0]), milliseconds(said[1]))
+  order = [Bell.all[each(0..3)], Bell.all[each(0..3)], Bell.all[each(0..3)]].list()
+  has_all = Bell.all.all(bell => order.has(bell))
+  for bells in [order + Bell.all, Bell.all + order] {
+    for count in 0..13 {
+      expect meets(:firing, rung(count, bells, waits: [1, limit - 1, 800]))
+        == (count == wanted and has_all)
+      expect not meets(:firing, rung(count, bells, waits: [1, limit, 800, 1, 1]))
+      expect not meets(:firing, rung(count, bells, waits: [1, 1, 800, limit, 1]))
+    }
+  }
+}
+
+test "the fire warden gets the rounds that she asks for" {
+  said = blanks(
+    :back_rounds,
+    "_, _, _, three times over and nothing more, each stroke at least _ seconds after the one before.",
+  )
+  (round, apart) = (said[..3].map(word => bell_named(word)), milliseconds(said[3]))
+  order = [Bell.all[each(0..3)], Bell.all[each(0..3)], Bell.all[each(0..3)]].list()
+  for count in 0..19 {
+    expect meets(:back_rounds, rung(count, order, waits: [apart]))
+      == (count == 9 and order == round)
+  }
+
+  expect meets(:back_rounds, rung(9, round + round + order)) == (order == round)
+  for short in 0..8 {
+    waits = List.filled_by(8, i => if i == short { apart - 1 } else { apart })
+    expect not meets(:back_rounds, rung(9, round, waits: waits))
+  }
+}

@@ -35,5 +35,19 @@ pub fn explain(fault: Fault, strokes: [Stroke]) -> Text {
       "The waits were uneven, from {seconds(shortest)} to {seconds(longest)}."
     :no_pause(some(longest)) => "The longest silence between strokes was {seconds(longest)}."
     :no_pause(none) => "It takes two strokes to have a silence between them."
+    :too_soon(i, least) => {
+      gap = seconds(strokes[i].at - strokes[i - 1].at)
+      "Strokes {i} and {i + 1} were only {gap} apart, and it takes {seconds(least)}."
+    }
+    :twice_in_volley(i) =>
+      "The {strokes[i].bell.title} spoke twice in the {volley_of(i)} volley, at stroke {i + 1}."
+    :slow_volley(i, limit) => {
+      length = seconds(strokes[i].at - strokes[i - 2].at)
+      "The {volley_of(i)} volley took {length}, and the limit is {seconds(limit)}."
+    }
   }
+}
+
+fn volley_of(index: Int) -> Str {
+  if index < 3 { "first" } else { "second" }
 }

@@ -8,6 +8,10 @@ fn said(fault: Fault) -> Text {
   explain(fault, [
     Stroke { bell: :treble, at: 500, loudness: 9 },
     Stroke { bell: :tenor, at: 540, loudness: 33 },
+    Stroke { bell: :middle, at: 689, loudness: 9 },
+    Stroke { bell: :tenor, at: 900, loudness: 9 },
+    Stroke { bell: :tenor, at: 950, loudness: 9 },
+    Stroke { bell: :treble, at: 1001, loudness: 9 },
   ])
 }
 
@@ -23,4 +27,8 @@ test said {
   :uneven(300, 1250)          => "The waits were uneven, from 0.3 s to 1.25 s."
   :no_pause(4999)             => "The longest silence between strokes was 4.999 s."
   :no_pause(none)             => "It takes two strokes to have a silence between them."
+  :too_soon(2, 200)           => "Strokes 2 and 3 were only 0.149 s apart, and it takes 0.2 s."
+  :twice_in_volley(4)         => "The Tenor spoke twice in the second volley, at stroke 5."
+  :slow_volley(2, 100)        => "The first volley took 0.189 s, and the limit is 0.1 s."
+  :slow_volley(5, 100)        => "The second volley took 0.101 s, and the limit is 0.1 s."
 }

@@ -17,10 +17,14 @@ pub type Fault =
   | too_loud(index: Size, limit: Loudness)
   | uneven(shortest: Int, longest: Int)
   | no_pause(longest: Int?)
+  | too_soon(index: Size, least: Int)
+  | twice_in_volley(index: Size)
+  | slow_volley(index: Size, limit: Int)
 
 pub fn Fault.culprit(self) -> Size? {
   match self {
     :out_of_turn(index) | :clash(index) | :too_loud(index, _) => index
+    :too_soon(index, _) | :twice_in_volley(index) | :slow_volley(index, _) => index
     else => none
   }
 }
@@ -35,6 +39,11 @@ spec fn is_fair(fault: Fault, strokes: [Stroke]) -> Bool {
     :out_of_turn(i) => i < strokes.size
     :clash(i) => 1 <= i < strokes.size and wait_before(strokes, i) < 100
     :too_loud(i, limit) => i < strokes.size and strokes[i].loudness > limit
+    :too_soon(i, least) => 1 <= i < strokes.size and wait_before(strokes, i) < least
+    :twice_in_volley(i) => i < strokes.size
+      and any other in i - i % 3..i { strokes[other].bell == strokes[i].bell }
+    :slow_volley(i, limit) =>
+      i < strokes.size and i % 3 == 2 and strokes[i].at - strokes[i - 2].at > limit
     :too_few_doubles(_, _) | :uneven(_, _) | :no_pause(_) => true
   }
 }
@@ -82,6 +91,24 @@ fn check(request: Request, strokes: [Stroke]) {
       need_no_clash(strokes)
       need_exactly(strokes, 6)
     }
+    :angelus => {
+      need_exactly(strokes, 9)
+      need_order(strokes, [
+        :treble, :treble, :treble, :middle, :middle, :middle, :tenor, :tenor, :tenor,
+      ])
+      need_gap_before(strokes, 3, 1500)
+      need_gap_before(strokes, 6, 1500)
+    }
+    :firing => {
+      need_exactly(strokes, 6)
+      need_volley(strokes, 0, within: 100)
+      need_volley(strokes, 3, within: 100)
+    }
+    :back_rounds => {
+      need_exactly(strokes, 9)
+      need_order(strokes, [:tenor, :middle, :treble])
+      for i in 1..9 { need_gap_before(strokes, i, 200) }
+    }
   }
 }
 
@@ -128,6 +155,18 @@ fn need_turns(strokes: [Stroke]) {
 
 fn need_no_clash(strokes: [Stroke]) {
   if waits(strokes).find_where(wait => wait < 100) is some(i) { fail Fault.clash(i + 1) }
+}
+
+fn need_gap_before(strokes: [Stroke], i: Size, least: Int) {
+  if strokes[i].at - strokes[i - 1].at < least { fail Fault.too_soon(i, least) }
+}
+
+// The three strokes from `first` have to be from different bells, and close together.
+fn need_volley(strokes: [Stroke], first: Size, within: Int) {
+  (one, two, three) = (strokes[first], strokes[first + 1], strokes[first + 2])
+  if two.bell == one.bell { fail Fault.twice_in_volley(first + 1) }
+  if three.bell == one.bell or three.bell == two.bell { fail Fault.twice_in_volley(first + 2) }
+  if three.at - one.at > within { fail Fault.slow_volley(first + 2, within) }
 }
 
 fn need_soft(strokes: [Stroke], limit: Loudness) {

@@ -68,6 +68,35 @@ test "the other requests, at their edges" {
   expect judge(:wedding, in_turn("1231231")) == :missed(:wrong_count(7, 6))
 }
 
+test "the Angelus wants its pauses between the bells, and not within them" {
+  expect judge(:angelus, rung("1@0 1@1 1@2 2@1502 2@1503 2@1504 3@3004 3@3005 3@3006")) == :met
+  expect judge(:angelus, in_turn("111222333")) == :missed(:too_soon(3, 1500))
+  expect judge(:angelus, in_turn("111223233")) == :missed(:out_of_turn(5))
+  expect judge(:angelus, in_turn("1112223331")) == :missed(:wrong_count(10, 9))
+}
+
+test "a volley is timed from its first stroke to its last, and has each bell once" {
+  expect judge(:firing, rung("1@0 2@0 3@0 3@900 1@950 2@1000")) == :met
+  expect judge(:firing, rung("1@0 2@0 3@0 3@900 1@950 2@1001")) == :missed(:slow_volley(5, 100))
+  expect judge(:firing, rung("1@0 2@0 1@100 3@900 2@900 3@1000")) == :missed(:twice_in_volley(2))
+  expect judge(:firing, rung("1@0 2@0 3@0 3@900 3@950 2@1000")) == :missed(:twice_in_volley(4))
+  expect judge(:firing, rung("1@0 2@0 3@0")) == :missed(:wrong_count(3, 6))
+}
+
+test "back rounds keep their distance from one round to the next, too" {
+  expect judge(:back_rounds, in_turn("321321321")) == :met
+  expect judge(:back_rounds, in_turn("123123123")) == :missed(:out_of_turn(0))
+  expect judge(:back_rounds, rung("3@0 2@200 1@400 3@599 2@800 1@1000 3@1200 2@1400 1@1600"))
+    == :missed(:too_soon(3, 200))
+}
+
+test "the times of the peals that meet the last three requests" {
+  expect Peal(solution(:angelus)).strokes.map(it => it.at)
+    == [394, 850, 2019, 3554, 4726, 5727, 7250, 8201, 9208]
+  expect Peal(solution(:back_rounds)).strokes.map(it => it.at)
+    == [1337, 1747, 2148, 2684, 2946, 3153, 3708, 3922, 4150]
+}
+
 test "every request can be met by real bells" (request: Request) {
   plan = solution(request)
   expect Bell.all.all(bell => plan.of(bell).height >= request.lowest)

@@ -104,6 +104,9 @@ fn opening(request: Request?) -> Plan {
     :gentle => Plan(Setting(70, 12), Setting(70, 9), down)
     :ghost => Plan(down, down, Setting(130, 9))
     :wedding => Plan(Setting(80, 2), Setting(80, 2), Setting(80, 2))
+    :angelus => Plan(Setting(60, 1), Setting(90, 3), Setting(90, 4))
+    :firing => Plan(Setting(60, 5), Setting(70, 4), Setting(80, 5))
+    :back_rounds => Plan(Setting(80, 4), Setting(80, 2), Setting(80, 3))
     none => Plan(Setting(150, 2), Setting(120, 10), Setting(90, 12))
   }
 }

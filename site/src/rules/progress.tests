@@ -91,7 +91,8 @@ test "the next request skips those that are met, and wraps round" {
   progress = Progress { met: [:seven, :steady, :wedding] }
   expect progress.next_request(none) == :knocks
   expect progress.next_request(:knocks) == :hush
-  expect progress.next_request(:ghost) == :knocks
+  expect progress.next_request(:ghost) == :angelus
+  expect progress.next_request(:back_rounds) == :knocks
   expect Progress { met: Request.all }.next_request(:duet) is none
 }
 

@@ -15,6 +15,9 @@ pub table Request | lowest: Height | may_wait: Bool {
   gentle          | 0              | true
   ghost           | 0              | false
   wedding         | 0              | true
+  angelus         | 0              | true
+  firing          | 0              | true
+  back_rounds     | 0              | true
 }
 
 pub Request is Json
@@ -42,6 +45,13 @@ pub spec fn is_second_knock(strokes: [Stroke], i: Int) -> Bool {
     and strokes[..i].any(first => first.bell == strokes[i].bell and strokes[i].at - first.at <= 400)
 }
 
+// Whether the three strokes from `first` have all three bells, within a tenth of a second.
+pub spec fn is_volley(strokes: [Stroke], first: Int) -> Bool {
+  strokes[first + 2].at - strokes[first].at <= 100 and every bell: Bell {
+    any i in first..first + 3 { strokes[i].bell == bell }
+  }
+}
+
 pub spec fn is_met(request: Request, strokes: [Stroke]) -> Bool {
   match request {
     :seven => strokes.size == 7
@@ -62,5 +72,13 @@ pub spec fn is_met(request: Request, strokes: [Stroke]) -> Bool {
     :wedding => strokes.size == 6
       and never_clash(strokes)
       and every i in 0..6 { Int(strokes[i].bell) == i % 3 }
+    :angelus => strokes.size == 9
+      and (every i in 0..9 { Int(strokes[i].bell) == i / 3 })
+      and wait_before(strokes, 3) >= 1500
+      and wait_before(strokes, 6) >= 1500
+    :firing => strokes.size == 6 and is_volley(strokes, 0) and is_volley(strokes, 3)
+    :back_rounds => strokes.size == 9
+      and (every i in 0..9 { Int(strokes[i].bell) == 2 - i % 3 })
+      and every i in 1..9 { wait_before(strokes, i) >= 200 }
   }
 }

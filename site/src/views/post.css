@@ -3,7 +3,7 @@ header { display: flex; justify-content: space-between; align-items: baseline }
 h2 { margin: 0; font-size: 1.25rem; font-weight: 500 }
 .score { color: var(--dim) }
 
-.post :global([role=tablist]) { display: grid; grid-template-columns: repeat(10, 1fr); gap: 2px; padding: 0; margin: 0; border: 0; box-shadow: none; overflow: visible }
+.post :global([role=tablist]) { display: grid; grid-template-columns: repeat(7, 1fr); gap: 2px; padding: 0; margin: 0; border: 0; box-shadow: none; overflow: visible }
 .post :global([role=tab]) { position: relative; display: grid; place-items: center; min-width: 0; min-height: 36px; padding: 0; margin: 0; border: 0; background: none; box-shadow: none }
 .post :global([role=tab])::after { content: none }
 .post :global([role=tabpanel]) { padding: 0; margin: 0 }
@@ -25,3 +25,8 @@ summary { padding: 0; min-height: 0; color: #7c3320; cursor: pointer }
 .letter details p { margin-top: 4px; line-height: 1.35 }
 .next { border: 0; background: var(--ink); color: #f8efdb }
 .finale { color: #2f6b3c; font-weight: 600 }
+
+/* The seals take two rows, except where the post is wide enough for them all. */
+@media (520px <= width <= 1080px) {
+  .post :global([role=tablist]) { grid-template-columns: repeat(13, 1fr) }
+}

@@ -1,5 +1,7 @@
 import test_tabs { BrowserTab, css, open_blank_tab, open_tab, wait }
-import ../page_helpers { FakeSpeaker, readings, ring_to_the_end, set_bell, set_plan, status }
+import ../page_helpers {
+  FakeSpeaker, readings, ring_to_the_end, set_bell, set_plan, set_wait, status, waits,
+}
 import ../rules/helpers { solution }
 import ../sound/speaker { Speaker }
 
@@ -11,12 +13,12 @@ test "a miss is explained, and a hit is thanked and lights a house" {
   tab = open_tab("/")
   ring_to_the_end(tab)
   expect status(tab) == "That was 15 strokes, which is 8 too many."
-  expect score(tab) == "0 of 9 done" and tab.count(css(".house.lit")) == 0
+  expect score(tab) == "0 of 12 done" and tab.count(css(".house.lit")) == 0
   set_plan(tab, solution(:seven))
   ring_to_the_end(tab)
   expect status(tab) == "Just what was asked for!"
   expect tab.is_visible("Seven on the dot. The soup is saved.")
-  expect score(tab) == "1 of 9 done" and tab.count(css(".house.lit")) == 1
+  expect score(tab) == "1 of 12 done" and tab.count(css(".house.lit")) == 1
 }
 
 test "the whole village can be satisfied, one letter after another" {
@@ -28,10 +30,10 @@ test "the whole village can be satisfied, one letter after another" {
     expect tab.texts(css(".terms")) == [letter(request).terms]
     set_plan(tab, solution(request))
     ring_to_the_end(tab)
-    if request != :wedding { tab.click("Next request") }
+    if request != :back_rounds { tab.click("Next request") }
   }
 
-  expect score(tab) == "9 of 9 done" and tab.count(css(".house.lit")) == 9
+  expect score(tab) == "12 of 12 done" and tab.count(css(".house.lit")) == 12
   expect tab.is_visible("Every window in the village is lit. Thank you, ringer.")
 }
 
@@ -42,7 +44,7 @@ test "catching the bells at the seventh stroke doesn't count" {
   tab.click("Catch the bells")
   wait(20s)
   expect status(tab) == "Caught after 7 strokes. Only a peal that rings to its end is judged."
-  expect score(tab) == "0 of 9 done"
+  expect score(tab) == "0 of 12 done"
 }
 
 test "a clapper that's still swinging when its bell stops gets its last stroke" {
@@ -51,7 +53,7 @@ test "a clapper that's still swinging when its bell stops gets its last stroke" 
   set_bell(tab, "Middle", 50, 11)
   set_bell(tab, "Tenor", 0, 1)
   ring_to_the_end(tab)
-  expect status(tab) == "That was 8 strokes, which is 1 too many." and score(tab) == "0 of 9 done"
+  expect status(tab) == "That was 8 strokes, which is 1 too many." and score(tab) == "0 of 12 done"
 }
 
 test "a silent peal can't be carried over to the request for silence" {
@@ -61,7 +63,7 @@ test "a silent peal can't be carried over to the request for silence" {
   wait(each(1s, 10s))
   tab.click("4. The baby's asleep")
   wait(20s)
-  expect score(tab) == "0 of 9 done" and status(tab).starts_with("Drag a bell")
+  expect score(tab) == "0 of 12 done" and status(tab).starts_with("Drag a bell")
 }
 
 test "a peal that was rung for pleasure isn't judged by the request that's opened next" {
@@ -73,7 +75,7 @@ test "a peal that was rung for pleasure isn't judged by the request that's opene
   wait(each(1s, 20s))
   tab.click("1. Seven o'clock")
   wait(20s)
-  expect score(tab) == "0 of 9 done" and status(tab).starts_with("Drag a bell")
+  expect score(tab) == "0 of 12 done" and status(tab).starts_with("Drag a bell")
 }
 
 test "no bell goes below 90 degrees while the baby sleeps" {
@@ -102,7 +104,7 @@ test "ringing for pleasure is counted, but not judged" {
   tab.click("Ring for pleasure")
   set_plan(tab, solution(:seven))
   ring_to_the_end(tab)
-  expect status(tab) == "That was 7 strokes." and score(tab) == "0 of 9 done"
+  expect status(tab) == "That was 7 strokes." and score(tab) == "0 of 12 done"
 }
 
 test "a reload opens the next request, and the last one's solution is still set" {
@@ -123,7 +125,7 @@ test "two tabs that ring at once each keep what they earn" {
   first.set_frame_rate(5)
   first.click("Release the bells")
   ring_to_the_end(second)
-  expect score(first) == "2 of 9 done" and score(second) == "2 of 9 done"
+  expect score(first) == "2 of 12 done" and score(second) == "2 of 12 done"
 }
 
 test "the game can be played with damaged or full storage" {
@@ -133,7 +135,7 @@ test "the game can be played with damaged or full storage" {
   tab.set_storage_full(each(false, true))
   set_plan(tab, solution(:seven))
   ring_to_the_end(tab)
-  expect score(tab) == "1 of 9 done"
+  expect score(tab) == "1 of 12 done"
 }
 
 test "each request lights its own house" {
@@ -142,4 +144,72 @@ test "each request lights its own house" {
   set_plan(tab, solution(:wedding))
   ring_to_the_end(tab)
   expect tab.attribute(css(".house.lit"), "transform") == "translate(868 348)"
+}
+
+test "a tenth of a second on one wait loses each of the last three requests" {
+  (request, bell, tenths, miss, culprit) = each(
+    (
+      Request.angelus,
+      "Tenor",
+      25,
+      "Strokes 6 and 7 were only 1.423 s apart, and it takes 1.5 s.",
+      7,
+    ),
+    (Request.firing, "Middle", 28, "The first volley took 0.189 s, and the limit is 0.1 s.", 3),
+    (
+      Request.back_rounds,
+      "Middle",
+      5,
+      "Strokes 4 and 5 were only 0.162 s apart, and it takes 0.2 s.",
+      5,
+    ),
+  )
+  tab = open_tab("/")
+  tab.click("{Int(request) + 1}. {letter(request).title}")
+  tab.click("Hurry")
+  set_plan(tab, solution(request))
+  set_wait(tab, bell, tenths)
+  ring_to_the_end(tab)
+  expect status(tab) == miss and score(tab) == "0 of 12 done"
+  expect tab.attribute(css(".culprit"), "cx")
+    == tab.attribute(css(".stroke[data-tip^=\"Stroke {culprit}:\"]"), "cx")
+
+  // The marks now stand on a solution, but it has yet to be rung.
+  set_plan(tab, solution(request))
+  expect status(tab) == "Last peal: {miss}" and score(tab) == "0 of 12 done"
+}
+
+test "all six strokes of a firing sound, and a volley may take exactly 0.1 s" {
+  (middle, tenor) = each((27, 23), (28, 24))
+  tab = open_tab("/")
+  tab.click("11. Firing the bells")
+  set_plan(tab, solution(:firing))
+  set_wait(tab, "Middle", middle)
+  set_wait(tab, "Tenor", tenor)
+  ring_to_the_end(tab)
+  expect status(tab) == "Just what was asked for!" and Speaker.strike.calls.size == 6
+}
+
+test "a save from when there were nine requests goes on at the tenth, and loses nothing" {
+  tab = open_blank_tab()
+  saved = """
+    \{"met":["seven","knocks","steady","hush","duet","noon","gentle","ghost","wedding"],
+    "plans":\{"seven":\{"treble":\{"height":0,"notch":1},"middle":\{"height":0,"notch":1},
+    "tenor":\{"height":50,"notch":12}}},"notebook":\{"counts":\{"tenor 50 12":7}}}
+    """
+  tab.store(:local, "one-pull-per-bell", saved)
+  tab.visit("/")
+  expect tab.texts(css(".letter h3")) == ["The Angelus"] and score(tab) == "9 of 12 done"
+  tab.click("1. Seven o'clock (done)")
+  expect tab.is_visible("Next request") and tab.count(css(".finale")) == 0
+  expect readings(tab) == "0° 36 cm 0° 45 cm 50° 120 cm" and waits(tab) == ["0 s", "0 s", "0 s"]
+  expect tab.texts(css(".count")) == ["7"] and tab.count(css(".mark.bell-tenor")) == 7
+}
+
+test "no seal overlaps the next, on any screen" {
+  tab = open_tab("/")
+  tab.resize(each(340, 520, 1100), 800)
+  (left, right) =
+    (tab.bounding_box(css(".seal", text: "6")), tab.bounding_box(css(".seal", text: "7")))
+  expect right.x - left.x >= left.width + 4.0
 }

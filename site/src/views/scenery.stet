@@ -8,6 +8,7 @@ const houses: List<(Int, Int)> = [
   (118, 344), (166, 350), (222, 343),
   (432, 347), (486, 342), (544, 351),
   (752, 349), (806, 344), (868, 348),
+  (66, 349), (381, 350), (703, 344),
 ]
 
 const stars: List<(Int, Int)> = [
