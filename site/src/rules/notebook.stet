@@ -14,6 +14,14 @@ pub fn Notebook.count(self, bell: Bell, setting: Setting) -> Size? {
 
 // Notes each bell that swung and has come to rest, even if the others were caught.
 pub fn Notebook.record(edit self, ringing: Ringing) {
+  // Nothing is written but for a bell whose wait and swing are both over.
+  claim every name: Text {
+    @counts.get(name) == (old @counts).get(name) or any bell: Bell {
+      name == key(bell, ringing.peal.plan.of(bell))
+        and ringing.peal.plan.start(bell) + ringing.peal.swings.of(bell).size <= ringing.elapsed
+    }
+  }
+
   for bell in Bell.all {
     setting = ringing.peal.plan.of(bell)
     if setting.height > 0 and ringing.peal.end(bell) <= ringing.elapsed {

@@ -89,5 +89,36 @@ pub proof fn no_false_strokes(peal: Peal, first: Stroke, second: Stroke) {
   }
 
   // No bell strikes while it's waiting.
-  claim first.at >= peal.plan.start(first.bell)
+  claim if peal.plan.of(first.bell).height > 0 { first.at >= 100 * peal.plan.wait(first.bell) }
+
+  if first.bell == second.bell and first.at < second.at {
+    spec frames = peal.swings.of(first.bell)
+    spec start = peal.plan.start(first.bell)
+    prove any at in first.at - start..second.at - start { frames[at].lean.abs() < 2600 }
+    prove every at in first.at - start..second.at - start {
+      peal.frame(first.bell, at + start).lean == frames[at].lean
+    }
+  }
+}
+
+// A wait only moves a bell's strokes, whatever the other two are doing.
+pub proof fn a_wait_only_moves_strokes(prompt: Peal, late: Peal, stroke: Stroke, moved: Stroke) {
+  spec bell = stroke.bell
+
+  require prompt.plan.of(bell) == late.plan.of(bell), late.plan.of(bell).height > 0
+  require prompt.plan.wait(bell) == 0
+  require moved.bell == bell, moved.loudness == stroke.loudness
+  require moved.at == stroke.at + 100 * late.plan.wait(bell)
+
+  claim late.strokes.has(moved) == prompt.strokes.has(stroke)
+}
+
+// The wait of a bell that's down has no part in how long a peal lasts.
+pub proof fn only_raised_bells_wait(one: Peal, other: Peal) {
+  require every bell: Bell {
+    one.plan.of(bell) == other.plan.of(bell)
+      and (one.plan.of(bell).height == 0 or one.plan.wait(bell) == other.plan.wait(bell))
+  }
+
+  claim one.length == other.length
 }
