@@ -94,7 +94,6 @@ pub proof fn no_false_strokes(peal: Peal, first: Stroke, second: Stroke) {
   if first.bell == second.bell and first.at < second.at {
     spec frames = peal.swings.of(first.bell)
     spec start = peal.plan.start(first.bell)
-    prove any at in first.at - start..second.at - start { frames[at].lean.abs() < 2600 }
     prove every at in first.at - start..second.at - start {
       peal.frame(first.bell, at + start).lean == frames[at].lean
     }
