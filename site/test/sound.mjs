@@ -8,7 +8,7 @@ import { blows, part, peak, pitches, strength } from "./hearing.mjs";
 const browser = await startBrowser(process.env.SITE);
 after(() => browser.stop());
 
-// Plans are written as in a link: each bell's height and clapper.
+// Plans are written as in a link: each bell's height, clapper and any wait.
 const open = (plan) => browser.open(`/?bells=${plan}`);
 const rounds = "70.3-80.3-80.4";
 
@@ -52,6 +52,24 @@ test("a hurried peal has the same blows, three times as fast", async () => {
   const { strokes, sound } = await ring("70.2-110.4-0.1", 5000, "Hurry");
   assert.equal(strokes.length, 8);
   assertSounded(sound, strokes, 3);
+});
+
+test("bells that wait are silent until they strike, and then sound at their moments", async () => {
+  const { strokes, sound } = await ring("60.1.10-100.4.33-40.11.36", 11_000);
+  assert.equal(strokes.length, 9);
+  assertSounded(sound, strokes);
+  assert.equal(peak(part(sound, 0, 1394)), 0);
+});
+
+test("two strokes in the same millisecond both sound, each as it would alone", async () => {
+  const [treble, middle] = ["80.9", "40.2.27"];
+  const together = await ring(`${treble}-${middle}-0.1`, 4400);
+  assert.deepEqual(together.strokes.map((it) => Math.round(it.at)), [4017, 4017]);
+  for (const [bell, plan] of [["Treble", `${treble}-0.1-0.1`], ["Middle", `0.1-${middle}-0.1`]]) {
+    const note = ({ sound }) => strength(part(sound, 4017, 4300), 4.15 * pitches[bell]);
+    const share = note(together) / note(await ring(plan, 4400));
+    assert(0.9 < share && share < 1.1, `the ${bell} has ${share} of its strength`);
+  }
 });
 
 test("a clapper that knocks twice and then rests on the rim sounds just those knocks", async () => {
@@ -106,8 +124,11 @@ test("a harder blow is louder and brighter, and even a faint one can be heard", 
 });
 
 test("three bells at their hardest are loud, but don't clip", async () => {
-  const loudest = peak((await ring("170.13-170.13-170.13", 6000, "Hurry")).sound);
-  assert(0.3 < loudest && loudest < 1, `the peak is ${loudest}`);
+  // In the second plan, waits bring a very hard blow from each within a millisecond.
+  for (const plan of ["170.13-170.13-170.13", "160.13.17-170.13-130.13.16"]) {
+    const loudest = peak((await ring(plan, 6000, "Hurry")).sound);
+    assert(0.3 < loudest && loudest < 1, `the peak is ${loudest}`);
+  }
 });
 
 test("a muted peal is silent", async () => {
