@@ -24,6 +24,7 @@ polyline { fill: none; stroke: var(--bell); opacity: .35; vector-effect: non-sca
 .lists details[open] { flex: 1 1 17rem }
 .lists summary { width: fit-content; min-height: 28px; padding: 0; gap: 8px; color: inherit; font-weight: 400 }
 .lists ol { columns: 17rem; margin: 0; padding: 0; list-style: none; color: var(--cream) }
+.mark-list ol { columns: 12rem }
 .lists li, .lists p { margin: 0 }
 .lists > .empty-note { order: 1; margin-inline-start: auto }
 
