@@ -2,8 +2,8 @@
 
 Raise three heavy bells, let them go, and hear what their clappers make of it. A bell and its
 clapper are two pendulums, so some settings give steady strokes, some give doubled knocks, and some
-swing in silence. Nine villagers each want something different. The page makes its own sound, and
-uses no recordings.
+swing in silence. Each bell can wait its turn, and twelve villagers each want something different.
+The page makes its own sound, and uses no recordings.
 
 It's written in Stet, whose pages are experimental. It has been tried only in Chromium.
 
@@ -17,14 +17,20 @@ It's written in Stet, whose pages are experimental. It has been tried only in Ch
 
 1. Read a request, or pick the last tab to ring for pleasure.
 2. Set each bell's height and clapper. Drag the bell, its rope or its clapper's ball, or use the
-   sliders.
+   sliders. A third slider makes it wait, and the buttons beside that move it by a tenth of a second.
 3. Press **Release the bells**, or R. The timeline draws each stroke as it sounds, and a larger dot
    is a louder one. **List the strokes** gives their times and loudness. **Hurry** plays the same
    strokes three times as fast.
 
-The notebook remembers how many strokes each setting gave. It's saved in the browser, along with the
-requests that you've met and how you left the bells for each. **Copy link** shares a setting. A link
-opens in the last tab, and replaces your own bells there only if you choose to save it.
+The notebook remembers how many strokes each height and clapper gave. Once it has a bell's, hollow
+pencil marks on the timeline show where that bell's strokes will fall, and move with its wait.
+**List the pencil marks** gives their times. Until then the lane says "Not heard yet", unless the
+bell is at 0°. While the settings differ from the last peal's, its dots are faded, and the sentence
+about it begins "Last peal:".
+
+The notebook is saved in the browser, along with the requests that you've met and how you left the
+bells for each. **Copy link** shares a setting. A link opens in the last tab, and replaces your own
+bells there only if you choose to save it.
 
 ## The rules
 
@@ -83,6 +89,8 @@ Where the brief and the ticket were silent, these were decided:
   pencil marks are right.
 - Each stroke that follows its own bell's last within 0.4 s is a double knock, so three quick
   strokes would count as two. No setting gives three that quickly.
+- A version of the page from before the waits drops them from a save, and can't read one in which
+  request 10, 11 or 12 is met.
 - Nothing checks the letters' hints.
 
 ## What's proved, and what's tested
@@ -91,9 +99,16 @@ The simulation gives a frame for each millisecond of a swing. Whatever its physi
 **proved** that:
 
 - Each bell's frames are the simulation's for that bell and its own setting in the plan, and start
-  at that height. A peal ends just when its longest swing does. Where a swing ends is only tested.
+  at that height. A waiting bell shows its first frame. A peal ends just when its last swing does,
+  and the wait of a bell at 0° has no part in that. Where a swing ends is only tested.
 - A peal has a stroke for each time that a clapper reaches the rim after swinging clear of it, and
-  no others. They're in order, and none is listed twice.
+  no others. They're in order, with ties as Treble, Middle, Tenor, and none is listed twice.
+- A raised bell that waits gives just the strokes that it would have given at once, as loud, and each
+  later by exactly its wait, whatever the other bells do. None comes during the wait.
+- The pencil marks that are worked out for a plan are just its peal's strokes, from the bells that
+  are raised and whose setting is found in the notebook. The notebook is written to only for a bell
+  whose wait and swing are over. Finding a setting there, the count that's written, and the marks'
+  order are only tested.
 - In a stroke's frame its clapper is on the rim. Between two strokes of one bell, it was more than
   2° from the rim.
 - A stroke's loudness comes from the speed in its frame, and a faster impact is never given a lower
@@ -101,16 +116,19 @@ The simulation gives a frame for each millisecond of a swing. Whatever its physi
 - However the time is cut into animation frames, the speaker is asked for each stroke once, in
   order, with its own bell and loudness, when its moment has passed. It's asked to wait 35 ms at
   most. The proof stops at that request, and says nothing of the sound.
-- A verdict is "met" exactly when the peal has ended, the request allows its heights, and its
-  strokes fit the request's definition in `rules/requests.stet`. Recording a peal earns a request
+- A verdict is "met" exactly when the peal has ended, the request allows its heights and waits, and
+  its strokes fit the request's definition in `rules/requests.stet`. Recording a peal earns a request
   only then, and never takes one away. Nor does setting the bells. What's loaded from the browser's
   storage is taken on trust.
 - The request for silence is earned only by a peal with no strokes and every bell at 90° or higher.
   Its plan has them that high, whatever was saved.
+- The ghost's request is earned only by a peal in which every bell went at the press. Its plan has no
+  waits, whatever was saved.
 - A plan that its request allows comes back as it was set, and leaves the other requests' alone.
 - When a miss gives a count of strokes, that's how many were heard, and when it blames a stroke,
   there is such a stroke. One that's said to clash really does, and one that's said to be too loud
-  is over the limit that the miss gives.
+  is over the limit that the miss gives. The same goes for one that's said to come too soon, to end
+  a slow volley, or to be its bell's second in a volley.
 
 The compiler also **checks** that only `sound/playback.stet` advances a peal or asks the speaker for
 a note, that only `sound/speaker.stet` uses Web Audio, and that the page loads no recording. It
@@ -121,9 +139,9 @@ These are **only tested**:
 - The sound that leaves the page. `site/test/sound.mjs` records the built page in Chromium, and
   finds the blows in the samples. In the peals that it rings, they're just the timeline's strokes,
   each on its own bell, under 70 ms late and in rhythm to 2 ms. It also tries pitch, loudness,
-  clipping, silence, muting, catching and a phone call. It renders offline at about 60 frames a
-  second, and the call is simulated, so it doesn't hear a real device. Below about 30 frames a
-  second, the rhythm is less exact. Nothing judges the timbre.
+  clipping, silence, waits, two strokes in one millisecond, muting, catching and a phone call. It
+  renders offline at about 60 frames a second, and the call is simulated, so it doesn't hear a real
+  device. Below about 30 frames a second, the rhythm is less exact. Nothing judges the timbre.
 - That each letter's terms are what's judged. `letters.tests` reads the numbers and bells out of the
   letter, and tries strokes on both sides of each limit. Any other change of wording fails it too.
 - The physics, including the speed of each impact. All 702 settings of a bell are run, to check
@@ -133,8 +151,8 @@ These are **only tested**:
 - That the page rings the plan on its sliders, advances it by the clock, pauses while it's hidden,
   and judges it against the request that it was rung for.
 - Which fault a miss reports, which stroke was out of turn, the number or limit that it says was
-  wanted, and its figures for knocks and waits.
-- The picture, the timeline, the notebook, dragging, saving and links.
+  wanted, and its figures for knocks and for the time between strokes.
+- The picture, the timeline and the drawing of its marks, the notebook, dragging, saving and links.
 
 ## The code
 
@@ -143,13 +161,14 @@ has to stand in for part of the browser.
 
 | | |
 |-|-|
-| `rules/` | The physics, strokes, requests and progress, with their claims. It has no vars or views |
+| `rules/` | The physics, strokes, marks, requests and progress, with their claims. It has no vars or views |
 | `sound/` | The bells' partials, the port that plays them, and the playback that calls it |
 | `tower.stet` | The page's state, and the loop that plays a peal |
+| `pencil.stet` | The pencil marks for the bells as they're set |
 | `views/` | What's drawn, with a style sheet beside each view |
 | `letters.stet`, `words.stet` | What the villagers and the verdicts say |
 
 The page uses Stet's look, icons, tabs, dialog, toasts, tooltips and shortcuts. It leaves out
 extra/data_table, because the notebook is a chart of two settings with no rows to sort or filter, and
-the list of strokes is a plain list in the order that they sounded. It also leaves out extra/gestures
+the lists of strokes and of marks are plain lists in order of time. It also leaves out extra/gestures
 and extra/zoomable, which pan and zoom a whole picture, while here each finger holds its own bell.
