@@ -13,6 +13,14 @@ It's written in Stet, whose pages are experimental. It has been tried only in Ch
     stet prove             # proves the claims
     stet release           # writes the site to site/dist
 
+## An open question
+
+Should Finish draw the strokes that it skips? The ticket's cases all press it after the last stroke.
+Pressed sooner, it now judges the whole peal and draws all of it, though the rest never sounds. To
+judge only what had sounded would let a player stop at the seventh of fifteen strokes, and would put
+wrong counts in the notebook. The price is that the timeline can show strokes that nobody heard, as
+it does when the page is muted.
+
 ## Playing
 
 1. Read a request, or pick the last tab to ring for pleasure.
@@ -21,6 +29,7 @@ It's written in Stet, whose pages are experimental. It has been tried only in Ch
 3. Press **Release the bells**, or R. The timeline draws each stroke as it sounds, and a larger dot
    is a louder one. **List the strokes** gives their times and loudness. **Hurry** plays the same
    strokes three times as fast.
+4. Press **Finish**, or F, to have the verdict without waiting for the bells to stop.
 
 The notebook remembers how many strokes each height and clapper gave. Once it has a bell's, hollow
 pencil marks on the timeline show where that bell's strokes will fall, and move with its wait.
@@ -44,6 +53,12 @@ bells there only if you choose to save it.
   that the notebook lacks. They make no sound and earn nothing.
 - The ghost's request is never earned by a peal in which a bell waited. There the waits stay at 0,
   whatever was saved.
+- Finish changes no setting, and does nothing unless a peal is ringing.
+- Catching the bells ends a peal unjudged, and Finish can't undo that.
+
+Finish is always shown, stays in one place, and is enabled just while a peal is ringing. It ends the
+peal at once, as if it had rung to its end: the bells return to their heights, the verdict or the
+count appears, a request that's met is earned, and the notebook takes each raised bell's count.
 
 A bell may wait from 0 to 6 seconds, in tenths:
 
@@ -65,8 +80,11 @@ Where the brief and the ticket were silent, these were decided:
   can, it's tied again as it passes the middle.
 - The small bounces of a clapper that's settling are part of its rest. It has to get more than 2°
   from the rim before it can strike again.
-- A peal is judged only once the bells are still and the clappers are tied. Catching them, changing
-  a setting or opening another request ends it unjudged. Hiding the tab pauses it.
+- A peal is judged only once the bells are still and the clappers are tied, or Finish has skipped to
+  then. Catching them, changing a setting or opening another request ends it unjudged. Hiding the
+  tab pauses it.
+- Strokes that are still to come at Finish, even from a bell that's waiting, are drawn, counted and
+  judged, and never sound. Notes that have begun ring on, as they do after a catch.
 - Where bells have to take turns, strokes less than 0.1 s apart are a clash.
 - The request for silence holds every bell at 90° or higher, or it could be met by doing nothing.
   A peal that starts lower isn't judged.
@@ -89,8 +107,8 @@ Where the brief and the ticket were silent, these were decided:
   pencil marks are right.
 - Each stroke that follows its own bell's last within 0.4 s is a double knock, so three quick
   strokes would count as two. No setting gives three that quickly.
-- A version of the page from before the waits drops them from a save, and can't read one in which
-  request 10, 11 or 12 is met.
+- Older versions of the page needn't read newer saves. One from before the waits drops them from a
+  save, and can't read one in which request 10, 11 or 12 is met.
 - Nothing checks the letters' hints.
 
 ## What's proved, and what's tested
