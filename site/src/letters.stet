@@ -26,7 +26,7 @@ pub fn letter(request: Request) -> Letter {
       title: "Fog on the river",
       plea: "I can't see my own oars. Give me the big bell, good and regular, and I'll row toward it.",
       from: "Old Tam, the ferryman",
-      terms: "Eight or more strokes from the Tenor alone. The waits between them may differ by 0.3 seconds at most.",
+      terms: "Eight or more strokes from the Tenor alone. The gaps between them may differ by 0.3 seconds at most.",
       hint: "A long clapper lags behind its bell, and is caught once on each swing.",
       thanks: "Ashore, and dry from the knees up.",
     }

@@ -72,7 +72,7 @@ test "the baker gets the knocks that she asks for" {
 test "the ferryman gets the bell and the beat that he asks for" {
   said = blanks(
     :steady,
-    "_ or more strokes from the _ alone. The waits between them may differ by _ seconds at most.",
+    "_ or more strokes from the _ alone. The gaps between them may differ by _ seconds at most.",
   )
   (least, wanted, leeway) = (number(said[0]), bell_named(said[1]), milliseconds(said[2]))
   for count in 0..30 {

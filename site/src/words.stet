@@ -32,7 +32,7 @@ pub fn explain(fault: Fault, strokes: [Stroke]) -> Text {
     :too_loud(i, limit) =>
       "Stroke {i + 1} had a loudness of {strokes[i].loudness}, and the limit is {limit}."
     :uneven(shortest, longest) =>
-      "The waits were uneven, from {seconds(shortest)} to {seconds(longest)}."
+      "The gaps were uneven, from {seconds(shortest)} to {seconds(longest)}."
     :no_pause(some(longest)) => "The longest silence between strokes was {seconds(longest)}."
     :no_pause(none) => "It takes two strokes to have a silence between them."
     :too_soon(i, least) => {

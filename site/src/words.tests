@@ -24,7 +24,7 @@ test said {
   :out_of_turn(1)             => "The Tenor spoke out of turn, at stroke 2."
   :clash(1)                   => "Strokes 1 and 2 clashed, only 0.04 s apart."
   :too_loud(1, 20)            => "Stroke 2 had a loudness of 33, and the limit is 20."
-  :uneven(300, 1250)          => "The waits were uneven, from 0.3 s to 1.25 s."
+  :uneven(300, 1250)          => "The gaps were uneven, from 0.3 s to 1.25 s."
   :no_pause(4999)             => "The longest silence between strokes was 4.999 s."
   :no_pause(none)             => "It takes two strokes to have a silence between them."
   :too_soon(2, 200)           => "Strokes 2 and 3 were only 0.149 s apart, and it takes 0.2 s."

@@ -36,7 +36,7 @@ test "a double knock is one bell twice, whatever sounds between" {
   expect judge(:knocks, rung("1@0 2@100 3@200")) == :missed(:too_few_doubles(0, 3))
 }
 
-test "steady strokes are the Tenor's, and their waits differ by at most 0.3 s" {
+test "steady strokes are the Tenor's, and their gaps differ by at most 0.3 s" {
   six = "3@0 3@1000 3@2000 3@3000 3@4000 3@5000"
   expect judge(:steady, rung("{six} 3@6200 3@7100")) == :met
   expect judge(:steady, rung("{six} 3@6200 3@7099")) == :missed(:uneven(899, 1200))
