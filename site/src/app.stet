@@ -19,17 +19,20 @@ import ./views/timeline { StrokeLists, Timeline }
 
 with Speaker = WebSpeaker {}
 
-// No note is played but by a peal as it advances, and no peal advances unheard.
+// No note is played but by a peal as it advances, and no peal advances unheard, unless the player
+// finishes it.
 claim never uses Speaker.strike except [playback.advance]
 claim never uses Ringing.advance except [playback.advance]
+claim never uses Ringing.finish except [tower.finish]
 
 // Nothing saves over the bells that a player has set, except that player's own choice.
 claim never uses Progress.set_plan except [tower.change_plan, tower.keep_borrowed]
 
-type Shortcut = release | hurry | mute | help
+type Shortcut = release | finish | hurry | mute | help
 
 const commands: List<Command<Shortcut>> = [
   Command { id: :release, label: "Release or catch the bells", keys: "r" },
+  Command { id: :finish, label: "Finish the peal at once", keys: "f" },
   Command { id: :hurry, label: "Hurry, or stop hurrying", keys: "h" },
   Command { id: :mute, label: "Mute or unmute", keys: "m" },
   Command { id: :help, label: "How it works", keys: "?" },
@@ -44,6 +47,7 @@ fn press(event: KeyEvent) {
   shortcut = @listener.press(event, commands) else return
   match shortcut {
     :release => tower.release_or_catch()
+    :finish => tower.finish()
     :hurry => tower.toggle_hurry()
     :mute => tower.toggle_mute()
     :help => @shows_help = true

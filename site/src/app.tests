@@ -30,6 +30,8 @@ test "the other keys do what the help says" {
   expect tab.is_checked("Hurry") and tab.is_visible("Unmute")
   tab.press("?")
   expect tab.has_text(role(:dialog), "Release or catch the bells")
+  expect tab.has_text(role(:dialog), "Finish the peal at once")
+  expect tab.has_text(role(:dialog), "Finish, or F, skips to the end of the peal")
   tab.click("Back to the bells")
   expect tab.count(role(:dialog)) == 0
 }

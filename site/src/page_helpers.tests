@@ -1,5 +1,5 @@
 // What the page tests share.
-import test_tabs { BrowserTab, css, wait }
+import test_tabs { BrowserTab, css, role, wait }
 import ./rules/bells { Bell, Plan }
 import ./rules/strokes { Loudness }
 import ./sound/speaker { Speaker }
@@ -55,3 +55,11 @@ pub fn set_plan(tab: BrowserTab, plan: Plan) {
 }
 
 pub fn status(tab: BrowserTab) -> Text { tab.texts(css(".release-bar [role=status]")).join("") }
+
+pub fn score(tab: BrowserTab) -> Text { tab.texts(css(".score")).join("") }
+
+// Turns the notebook to a bell, and reads its counts.
+pub fn counts(tab: BrowserTab, bell: Str) -> List<Text> {
+  tab.click(role(:tab, bell))
+  tab.texts(css(".count"))
+}

@@ -112,6 +112,14 @@ pub fn release_or_catch() {
   if @is_ringing { catch_bells() } else if not @plan.is_all_down() { release() }
 }
 
+// The whole peal is judged, so that stopping at a good moment can't pass for meeting a request.
+pub fn finish() {
+  if not @is_ringing { return }
+  release.stop()
+  if edit @latest is some(ringing) { ringing.finish() }
+  record()
+}
+
 // When the peal was last advanced, or none if it's just starting or has been paused.
 var last_frame: F64? = none
 

@@ -49,3 +49,9 @@ pub fn Ringing.advance(edit self, milliseconds: Size) -> List<Stroke> {
 
   @peal.strokes[first..@heard_count]
 }
+
+// Skips to the end. The strokes on the way count as heard, but aren't handed out to be sounded.
+pub fn Ringing.finish(edit self) {
+  @elapsed = @peal.length
+  @heard_count = @peal.strokes.size
+}

@@ -40,3 +40,13 @@ test "a peal sounds the same however uneven the frames are" (plan: Plan, gaps: L
   sounded.append(ringing.advance(longest_peal))
   expect ringing.is_over() and sounded == Peal(plan).strokes
 }
+
+test "finishing at any moment leaves a peal as playing it out does" (plan: Plan, at: u16) {
+  var finished = Ringing(Peal(plan))
+  _ = finished.advance(at)
+  var played = copy finished
+  _ = played.advance(longest_peal)
+  finished.finish()
+  expect finished.elapsed == played.elapsed and finished.heard() == played.heard()
+  expect finished.advance(longest_peal).is_empty()
+}

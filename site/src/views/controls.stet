@@ -1,4 +1,4 @@
-// The sliders under each bell, and the button that lets them all go.
+// The sliders under each bell, and the buttons that start and end a peal.
 import icons { Icon }
 import ../rules/bells { Bell, Height, Notch, Wait, height_step, highest, last_notch, longest_wait }
 import ../tower
@@ -103,6 +103,9 @@ pub view ReleaseBar(children: view()) {
     >
       <Icon name={if tower.is_ringing { icons.hand } else { icons.bell_ring }}/>
       if tower.is_ringing { "Catch the bells" } else { "Release the bells" }
+    </button>
+    <button class="finish" disabled={not tower.is_ringing} on.click={tower.finish()}>
+      "Finish"
     </button>
     children()
     <label class="hurry" data-tip={hurry_tip}>

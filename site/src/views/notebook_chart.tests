@@ -1,13 +1,8 @@
 import test_tabs { BrowserTab, css, open_tab, role, wait }
-import ../page_helpers { FakeSpeaker, readings, ring_to_the_end, set_bell, set_wait, waits }
+import ../page_helpers { FakeSpeaker, counts, readings, ring_to_the_end, set_bell, set_wait, waits }
 import ../sound/speaker { Speaker }
 
 with test_tabs, Speaker = FakeSpeaker {}
-
-fn counts(tab: BrowserTab, bell: Str) -> List<Text> {
-  tab.click(role(:tab, bell))
-  tab.texts(css(".count"))
-}
 
 test "each bell's count is noted in its own square, and outlasts a reload" {
   tab = open_tab("/")

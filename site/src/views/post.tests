@@ -1,13 +1,11 @@
 import test_tabs { BrowserTab, css, open_blank_tab, open_tab, wait }
 import ../page_helpers {
-  FakeSpeaker, readings, ring_to_the_end, set_bell, set_plan, set_wait, status, waits,
+  FakeSpeaker, readings, ring_to_the_end, score, set_bell, set_plan, set_wait, status, waits,
 }
 import ../rules/helpers { solution }
 import ../sound/speaker { Speaker }
 
 with test_tabs, Speaker = FakeSpeaker {}
-
-fn score(tab: BrowserTab) -> Text { tab.texts(css(".score")).join("") }
 
 test "a miss is explained, and a hit is thanked and lights a house" {
   tab = open_tab("/")
