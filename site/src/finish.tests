@@ -1,5 +1,5 @@
 // The Finish button and its key, across the whole page.
-import test_tabs { BrowserTab, browser_only, css, open_tab, wait }
+import test_tabs { BrowserTab, css, open_blank_tab, open_tab, wait }
 import ./page_helpers {
   FakeSpeaker, counts, drawn_angle, readings, ring_to_the_end, score, set_bell, set_plan, set_wait,
   status, waits,
@@ -182,12 +182,50 @@ test "Finish ends only its own tab's peal, and keeps a setting that another tab 
   expect score(other) == "1 of 12 done" and counts(other, "Tenor") == ["7", "2"]
 }
 
+// A real pointer moves this test to Chromium, where a disabled button might swallow the keys.
 test "the keys still work once Finish has had the focus, and been disabled" {
-  browser_only()
   tab = open_tab("/")
   ring_for(tab, 1s)
-  tab.press_in("Finish", "enter")
+  tab.point_at("Finish", 20.0, 20.0)
+  tab.pointer_down()
+  expect tab.is_focused("Finish")
+  tab.pointer_up()
   expect tab.is_disabled("Finish")
   tab.press("r")
   expect status(tab) == "Listen…"
+}
+
+test "on a phone, the release button, Finish and Hurry are in view, in one row" {
+  tab = open_blank_tab()
+  tab.add_touch_screen()
+  tab.visit("/")
+  width = each(340, 375, 390)
+  tab.resize(width, 844)
+  [release, finish, hurry] = [".release", ".finish", ".hurry"].map(it => tab.bounding_box(css(it)))
+    else panic("there are three")
+  expect finish.width >= 44.0 and finish.height >= 44.0
+  expect 0.0 <= release.x and release.x + release.width < finish.x
+  expect finish.x + finish.width < hurry.x and hurry.x + hurry.width <= F64(width)
+  expect release.y == finish.y <= hurry.y and hurry.y + hurry.height <= finish.y + 44.0 <= 844.0
+  for part in ["html", ".release"] { expect not tab.overflows_horizontally(css(part)) }
+
+  ring_for(tab, 1s)
+  tab.tap("Finish")
+  expect status(tab) == "That was 15 strokes, which is 8 too many."
+}
+
+test "Finish stays in one place, however long the sentence beside it is" {
+  tab = open_tab("/")
+  tab.resize(each(340, 390, 690, 1440), 1400)
+  place = tab.bounding_box("Finish")
+  for ending in ["Finish", "Catch the bells"] {
+    ring_for(tab, 200ms)
+    expect tab.bounding_box("Finish") == place
+    tab.click(ending)
+    expect tab.bounding_box("Finish") == place
+  }
+
+  set_wait(tab, "Tenor", 1)
+  expect status(tab).starts_with("Last peal: Caught")
+  expect tab.bounding_box("Finish") == place
 }

@@ -12,9 +12,13 @@ h2 { margin: 0; font-size: 1.25rem; font-weight: 500; color: var(--bell) }
 .wait label { margin: 0; font-weight: 400 }
 .nudge { width: var(--nudge); height: var(--nudge); min-width: 0; min-height: 0; padding: 0; border-radius: 6px; color: var(--bell); touch-action: manipulation }
 
-.release-bar { display: flex; align-items: center; gap: 16px; min-height: 66px; padding: 8px 18px; border-top: 1px solid var(--rule) }
-.release { flex: none; width: 12.2rem; height: 44px; font-size: 1rem; font-weight: 600 }
-.hurry { flex: none; margin: 0 0 0 auto; color: var(--dim) }
+/* The controls keep to the top, so that a long sentence can't move them. */
+.release-bar { display: flex; align-items: start; gap: 8px; padding: 10px 18px 11px; border-top: 1px solid var(--rule) }
+.release, .finish { flex: none; height: 44px; font-size: 1rem; font-weight: 600 }
+.release { width: 12.2rem }
+.finish { padding-inline: 14px; touch-action: manipulation }
+.hurry { flex: none; display: flex; align-items: center; gap: 8px; height: 44px; margin: 0 0 0 auto; color: var(--dim) }
+.hurry input { margin: 0 }
 
 /* Three bells abreast leave no room for a finger's buttons beside the slider, so they go above it. */
 @media (681px <= width <= 1080px), (min-width: 681px) and (pointer: coarse) {
@@ -29,5 +33,13 @@ h2 { margin: 0; font-size: 1.25rem; font-weight: 500; color: var(--bell) }
   h2 { grid-row: span 2 }
   .bell input { height: 30px }
   .wait { --nudge: 44px; grid-column: 1 / -1; grid-template-columns: 2rem var(--nudge) 1fr var(--nudge) 2.2rem; gap: 6px }
-  .release-bar { flex-wrap: wrap; gap: 8px; padding: 12px 14px }
+  .release-bar { flex-wrap: wrap; padding: 12px 14px }
+  .release { flex: 1 0 10.5rem; max-width: 12.2rem; padding-inline: 0 }
+  .finish { padding-inline: 10px }
+}
+
+/* On the narrowest phones, the three share a row only if Hurry's word goes under its switch. */
+@media (max-width: 384px) {
+  .release-bar { column-gap: 6px }
+  .hurry { flex-direction: column; justify-content: center; gap: 2px }
 }
