@@ -15,6 +15,11 @@
 
 html, body { background: var(--night); color: var(--cream) }
 
+/* A scroll bar that came and went with an open list of strokes would shift the buttons sideways. */
+@media (min-width: 1081px) {
+  html { scrollbar-gutter: stable }
+}
+
 h2 { font-family: var(--font-heading); letter-spacing: 0 }
 
 /* Each bell has one color, on its rope, its sliders and its strokes. */

@@ -1,11 +1,13 @@
 // The Finish button and its key, across the whole page.
 import test_tabs { BrowserTab, css, open_blank_tab, open_tab, wait }
+import ./letters { letter }
 import ./page_helpers {
   FakeSpeaker, counts, drawn_angle, readings, ring_to_the_end, score, set_bell, set_plan, set_wait,
   status, waits,
 }
 import ./rules/bells { Bell }
 import ./rules/helpers { solution }
+import ./rules/requests { Request }
 import ./sound/speaker { Speaker }
 
 with test_tabs, Speaker = FakeSpeaker {}
@@ -228,4 +230,25 @@ test "Finish stays in one place, however long the sentence beside it is" {
   set_wait(tab, "Tenor", 1)
   expect status(tab).starts_with("Last peal: Caught")
   expect tab.bounding_box("Finish") == place
+}
+
+// The window is tall enough not to scroll, which could hide a move. The last request brings the
+// finale.
+test "on a phone, Finish stays in one place as each letter above it turns to thanks" {
+  set_time_limit(120s)
+  tab = open_tab("/")
+  (width, reads_hints) = each((390, false), (340, true))
+  tab.resize(width, 2200)
+  for request in Request.all {
+    set_plan(tab, solution(request))
+    if reads_hints { tab.click("A hint") }
+    place = tab.bounding_box("Finish")
+    tab.click("Release the bells")
+    tab.double_click("Finish")
+    expect tab.bounding_box("Finish") == place and tab.is_visible(letter(request).thanks)
+    expect not tab.is_visible(letter(request).plea) and not tab.is_visible("A hint")
+    if request != :back_rounds { tab.click("Next request") }
+  }
+
+  expect score(tab) == "12 of 12 done"
 }

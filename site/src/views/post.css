@@ -14,6 +14,9 @@ h2 { margin: 0; font-size: 1.25rem; font-weight: 500 }
 
 .letter { --ink: #33271a; display: grid; gap: 8px; padding: 16px 18px; border-radius: 4px 4px 18px 4px; background: linear-gradient(165deg, #f8efdb, #ecdcba); color: var(--ink) }
 .letter p { margin: 0 }
+.sheets { display: grid }
+.sheets > .letter { grid-area: 1 / 1; align-content: space-between }
+.underneath { visibility: hidden }
 h3 { display: flex; justify-content: space-between; align-items: center; gap: 8px; margin: 0; font: 600 1.35rem/1.2 var(--font-heading); color: inherit }
 .plea { font: italic 1.05rem/1.35 var(--font-heading) }
 .from { font: .95rem var(--font-heading); text-align: end; color: #65523a }

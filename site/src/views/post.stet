@@ -48,22 +48,29 @@ view Seal(choice: Request?) {
   <span class="sr-only">{tab_name(choice)}</span>
 }
 
+// The plea and the thanks lie one on the other, with just one showing. So the letter keeps its size
+// when its request is met, and doesn't move the buttons below it from under a finger.
 view RequestLetter(request: Request) {
-  live words = letter(request)
-  live is_done = tower.met.has(request)
+  <div class="sheets">
+    for is_done in [false, true] { <Sheet request={request} is_done={is_done}/> }
+  </div>
+}
 
-  <article class="letter">
+view Sheet(request: Request, is_done: Bool) {
+  live words = letter(request)
+
+  <article class="letter" class.underneath={is_done != tower.met.has(request)}>
     <h3>
-      {@words.title} if @is_done { <span class="stamp">"Done"</span> }
+      {@words.title} if is_done { <span class="stamp">"Done"</span> }
     </h3>
     <p class="plea">
-      {if @is_done { @words.thanks } else { @words.plea }}
+      {if is_done { @words.thanks } else { @words.plea }}
     </p>
     <p class="from">{@words.from}</p>
     <p class="terms">{@words.terms}</p>
-    if not @is_done {
+    if not is_done {
       <details><summary>"A hint"</summary><p>{@words.hint}</p></details>
-    } else if tower.next_request is some(next) {
+    } else if tower.next_request is some(next) and next != request {
       <button class="next" on.click={tower.choose(next)}>
         "Next request" <Icon name={icons.arrow_right}/>
       </button>
