@@ -25,7 +25,7 @@ pub view Help(on.close, children: view()) {
       "A request is judged once the bells are still, from the strokes on the timeline."
     </p>
     <p>
-      "You needn't wait for that. Finish, or F, skips to the end of the peal and gives the verdict at once. "
+      "Finish, or F, skips to the end of the peal and gives the verdict at once. "
       "Any strokes still to come are drawn and counted, but don't sound. Catching the bells ends a peal unjudged."
     </p>
     <p>
