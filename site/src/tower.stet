@@ -114,6 +114,9 @@ pub fn release_or_catch() {
 
 // The whole peal is judged, so that stopping at a good moment can't pass for meeting a request.
 pub fn finish() {
+  claim never uses Speaker
+  claim never uses Progress.set_plan
+
   if not @is_ringing { return }
   release.stop()
   if edit @latest is some(ringing) { ringing.finish() }

@@ -15,6 +15,8 @@ pub type Progress {
 }
   // Nothing earns or loses a request but a peal that's recorded.
   claim every method except [record] { @met == old @met }
+  // Ending a peal changes no setting.
+  claim every method except [set_plan] { identical(@plans, old @plans) }
 
 pub Progress is Json
 

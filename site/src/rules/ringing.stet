@@ -52,6 +52,11 @@ pub fn Ringing.advance(edit self, milliseconds: Size) -> List<Stroke> {
 
 // Skips to the end. The strokes on the way count as heard, but aren't handed out to be sounded.
 pub fn Ringing.finish(edit self) {
+  claim identical(@peal, old @peal) and @is_over()
+
+  // No moment is better than another to finish at: all that's judged is the whole peal.
+  claim @heard() == (old @peal).strokes
+
   @elapsed = @peal.length
   @heard_count = @peal.strokes.size
 }
