@@ -165,6 +165,23 @@ test("no blow sounds after the bells are caught", async () => {
   assertSounded(await tab.finish(), strokes);
 });
 
+test("the strokes that Finish skips never sound, then or in the next peal", async () => {
+  const tab = await open(rounds);
+  await tab.click("Release the bells");
+  await tab.wait(1792);
+  const sounded = await drawn(tab);
+  await tab.click("Finish");
+  assert.deepEqual([sounded.length, (await drawn(tab)).length], [3, 6]);
+  await tab.wait(4608);
+  await tab.click("Release the bells");
+  await tab.wait(4000);
+
+  const [next, sound] = [await drawn(tab), await tab.finish()];
+  assert.equal(next.length, 6);
+  assertSounded(part(sound, 0, 6400), sounded);
+  assertSounded(part(sound, 6400), next);
+});
+
 test("nothing that a phone call silenced sounds at the next release", async () => {
   // The call comes before any sound, as a note waits to start, or while some are ringing.
   for (const beforeCall of [0, 2560, 3600]) {
