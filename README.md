@@ -29,7 +29,7 @@ it does when the page is muted.
 3. Press **Release the bells**, or R. The timeline draws each stroke as it sounds, and a larger dot
    is a louder one. **List the strokes** gives their times and loudness. **Hurry** plays the same
    strokes three times as fast.
-4. Press **Finish**, or F, to have the verdict without waiting for the bells to stop.
+4. Press **Finish**, or F, to end the peal at once and have its verdict.
 
 The notebook remembers how many strokes each height and clapper gave. Once it has a bell's, hollow
 pencil marks on the timeline show where that bell's strokes will fall, and move with its wait.
@@ -85,6 +85,7 @@ Where the brief and the ticket were silent, these were decided:
   tab pauses it.
 - Strokes that are still to come at Finish, even from a bell that's waiting, are drawn, counted and
   judged, and never sound. Notes that have begun ring on, as they do after a catch.
+- A letter keeps its size when its request is met, since on a phone it would otherwise move Finish.
 - Where bells have to take turns, strokes less than 0.1 s apart are a clash.
 - The request for silence holds every bell at 90° or higher, or it could be met by doing nothing.
   A peal that starts lower isn't judged.
@@ -131,9 +132,12 @@ The simulation gives a frame for each millisecond of a swing. Whatever its physi
   2° from the rim.
 - A stroke's loudness comes from the speed in its frame, and a faster impact is never given a lower
   loudness.
-- However the time is cut into animation frames, the speaker is asked for each stroke once, in
-  order, with its own bell and loudness, when its moment has passed. It's asked to wait 35 ms at
-  most. The proof stops at that request, and says nothing of the sound.
+- However the time is cut into animation frames, the speaker is asked for each stroke that's played
+  once, in order, with its own bell and loudness, when its moment has passed. It's asked to wait 35 ms
+  at most. The proof stops at that request, and says nothing of the sound.
+- Whenever a peal is skipped to its end, it's the same peal, it's over, and it has all its strokes to
+  be judged and counted. Recording a peal changes no saved setting. When Finish may skip one is only
+  tested.
 - A verdict is "met" exactly when the peal has ended, the request allows its heights and waits, and
   its strokes fit the request's definition in `rules/requests.stet`. Recording a peal earns a request
   only then, and never takes one away. Nor does setting the bells. What's loaded from the browser's
@@ -148,18 +152,19 @@ The simulation gives a frame for each millisecond of a swing. Whatever its physi
   is over the limit that the miss gives. The same goes for one that's said to come too soon, to end
   a slow volley, or to be its bell's second in a volley.
 
-The compiler also **checks** that only `sound/playback.stet` advances a peal or asks the speaker for
+The compiler also **checks** that only `sound/playback.stet` plays a peal on or asks the speaker for
 a note, that only `sound/speaker.stet` uses Web Audio, and that the page loads no recording. It
-checks too that a plan is saved only by changing a setting or choosing to save a link's bells.
+checks too that a plan is saved only by changing a setting or choosing to save a link's bells, that
+only Finish skips a peal to its end, and that Finish never uses the speaker or saves a plan.
 
 These are **only tested**:
 
 - The sound that leaves the page. `site/test/sound.mjs` records the built page in Chromium, and
   finds the blows in the samples. In the peals that it rings, they're just the timeline's strokes,
   each on its own bell, under 70 ms late and in rhythm to 2 ms. It also tries pitch, loudness,
-  clipping, silence, waits, two strokes in one millisecond, muting, catching and a phone call. It
-  renders offline at about 60 frames a second, and the call is simulated, so it doesn't hear a real
-  device. Below about 30 frames a second, the rhythm is less exact. Nothing judges the timbre.
+  clipping, silence, waits, two strokes in one millisecond, muting, catching, finishing and a phone
+  call. It renders offline at about 60 frames a second, and the call is simulated, so it doesn't hear
+  a real device. Below about 30 frames a second, the rhythm is less exact. Nothing judges the timbre.
 - That each letter's terms are what's judged. `letters.tests` reads the numbers and bells out of the
   letter, and tries strokes on both sides of each limit. Any other change of wording fails it too.
 - The physics, including the speed of each impact. All 702 settings of a bell are run, to check
@@ -168,6 +173,8 @@ These are **only tested**:
 - That every request can be met, and that none is met by the bells that it opens with.
 - That the page rings the plan on its sliders, advances it by the clock, pauses while it's hidden,
   and judges it against the request that it was rung for.
+- That Finish does nothing unless a peal is ringing, can't undo a catch, leaves a link's bells and
+  Hurry alone, and stays in one place.
 - Which fault a miss reports, which stroke was out of turn, the number or limit that it says was
   wanted, and its figures for knocks and for the time between strokes.
 - The picture, the timeline and the drawing of its marks, the notebook, dragging, saving and links.
