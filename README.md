@@ -114,48 +114,50 @@ Where the brief and the ticket were silent, these were decided:
 
 ## What's proved, and what's tested
 
-The simulation gives a frame for each millisecond of a swing. Whatever its physics does, it's
-**proved** that:
+The proofs cover how strokes, marks and verdicts are worked out, and stop short of the page itself.
+So for every rule below, it's only tested that the page passes on what the player set and pressed,
+and that it draws, words, sounds and saves the answer correctly. A loaded save is taken on trust.
 
-- Each bell's frames are the simulation's for that bell and its own setting in the plan, and start
-  at that height. A waiting bell shows its first frame. A peal ends just when its last swing does,
-  and the wait of a bell at 0° has no part in that. Where a swing ends is only tested.
-- A peal has a stroke for each time that a clapper reaches the rim after swinging clear of it, and
-  no others. They're in order, with ties as Treble, Middle, Tenor, and none is listed twice.
-- A raised bell that waits gives just the strokes that it would have given at once, as loud, and each
-  later by exactly its wait, whatever the other bells do. None comes during the wait.
-- The pencil marks that are worked out for a plan are just its peal's strokes, from the bells that
-  are raised and whose setting is found in the notebook. The notebook is written to only for a bell
-  whose wait and swing are over. Finding a setting there, the count that's written, and the marks'
-  order are only tested.
-- In a stroke's frame its clapper is on the rim. Between two strokes of one bell, it was more than
-  2° from the rim.
-- A stroke's loudness comes from the speed in its frame, and a faster impact is never given a lower
-  loudness.
-- However the time is cut into animation frames, the speaker is asked for each stroke that's played
-  once, in order, with its own bell and loudness, when its moment has passed. It's asked to wait 35 ms
-  at most. The proof stops at that request, and says nothing of the sound.
-- Whenever a peal is skipped to its end, it's the same peal, it's over, and it has all its strokes to
-  be judged and counted. Recording a peal changes no saved setting. When Finish may skip one is only
-  tested.
-- A verdict is "met" exactly when the peal has ended, the request allows its heights and waits, and
-  its strokes fit the request's definition in `rules/requests.stet`. Recording a peal earns a request
-  only then, and never takes one away. Nor does setting the bells. What's loaded from the browser's
-  storage is taken on trust.
-- The request for silence is earned only by a peal with no strokes and every bell at 90° or higher.
-  Its plan has them that high, whatever was saved.
-- The ghost's request is earned only by a peal in which every bell went at the press. Its plan has no
-  waits, whatever was saved.
-- A plan that its request allows comes back as it was set, and leaves the other requests' alone.
-- When a miss gives a count of strokes, that's how many were heard, and when it blames a stroke,
-  there is such a stroke. One that's said to clash really does, and one that's said to be too loud
-  is over the limit that the miss gives. The same goes for one that's said to come too soon, to end
-  a slow volley, or to be its bell's second in a volley.
+Whatever the physics does, it's **proved** that:
 
-The compiler also **checks** that only `sound/playback.stet` plays a peal on or asks the speaker for
-a note, that only `sound/speaker.stet` uses Web Audio, and that the page loads no recording. It
-checks too that a plan is saved only by changing a setting or choosing to save a link's bells, that
-only Finish skips a peal to its end, and that Finish never uses the speaker or saves a plan.
+- Each bell swings from its own height with its own clapper, and holds still while it waits.
+- A peal ends just when its last swing does. The wait of a bell at 0° never lengthens it. When a
+  swing ends is only tested.
+- There's a stroke each time that a clapper swings clear and then reaches the rim, and at no other
+  time. The strokes are in order, with ties as Treble, Middle, Tenor, and none is listed twice.
+- A resting clapper counts once: between two strokes, it was more than 2° from the rim. That no hard
+  blow is taken for resting is only tested.
+- A stroke's loudness comes from the speed of its impact, and a faster one is never quieter.
+- A wait only moves a bell's strokes. They're the same strokes, as loud, each later by exactly the
+  wait, and none comes during it.
+- Pencil marks are just where the strokes will fall, for each raised bell whose setting is found in
+  the notebook. Finding it there, and the marks' order, are only tested.
+- The notebook takes a bell's count only once its wait and its swing are over. The count itself is
+  only tested.
+- At any frame rate, the speaker is asked to play each stroke as its moment passes: once, in order,
+  with its own bell and loudness, and with a delay of 35 ms at most. Strokes that Finish skips are
+  never asked for.
+- A peal that's skipped to its end has all its strokes to be judged and counted. That Finish does
+  skip it, and then records the result, is only tested.
+- A peal earns its request exactly when it has ended, its heights and waits were allowed, and its
+  strokes fit the request's definition in `rules/requests.stet`.
+- The request for silence is earned only with no strokes and every bell at 90° or higher, and the
+  ghost's only if no bell waited. Their bells keep to those limits, whatever was saved.
+- Recording a peal's result changes no saved setting. Neither that nor setting the bells ever takes
+  away a request that's been earned.
+- Each request keeps any settings that it allows, and setting its bells leaves the others' alone.
+- When a miss gives a count of strokes, it's the true count, and a stroke that it blames is one of
+  the peal's. If it says that the stroke clashed, was too loud, came too soon, ended a slow volley or
+  was its bell's second in a volley, that's so, by any limit that the miss gives.
+
+The compiler also **checks** that:
+
+- Only `sound/playback.stet` plays a peal on or asks the speaker for a note. Only
+  `sound/speaker.stet` uses Web Audio, and the page loads no recording.
+- Only the code for Finish skips a peal to its end, and it never uses the speaker or saves a setting.
+  That nothing but the button and F runs that code is only tested.
+- A request's bells are set only by the code for changing a setting and the code for saving a link's
+  bells. That those run only when the player asks is only tested.
 
 These are **only tested**:
 
@@ -171,10 +173,10 @@ These are **only tested**:
   that each swing dies away with no stroke still to come, that no hard blow is taken for resting,
   and that each stroke's loudness fits how fast its ball was moving.
 - That every request can be met, and that none is met by the bells that it opens with.
-- That the page rings the plan on its sliders, advances it by the clock, pauses while it's hidden,
-  and judges it against the request that it was rung for.
+- That the page rings the bells as its sliders show them, keeps time by the clock, pauses while it's
+  hidden, and judges a peal against the request that it was rung for.
 - That Finish does nothing unless a peal is ringing, can't undo a catch, leaves a link's bells and
-  Hurry alone, and stays in one place.
+  Hurry alone, and stays in one place. REVIEWS.md has a case in which it moves.
 - Which fault a miss reports, which stroke was out of turn, the number or limit that it says was
   wanted, and its figures for knocks and for the time between strokes.
 - The picture, the timeline and the drawing of its marks, the notebook, dragging, saving and links.
