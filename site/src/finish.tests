@@ -2,7 +2,7 @@
 import test_tabs { BrowserTab, css, open_blank_tab, open_tab, wait }
 import ./letters { letter }
 import ./page_helpers {
-  FakeSpeaker, counts, drawn_angle, readings, ring_to_the_end, score, set_bell, set_plan, set_wait,
+  FakeSpeaker, counts, drawn_angle, readings, ring_to_the_end, saved, score, set_bell, set_plan, set_wait,
   status, waits,
 }
 import ./rules/bells { Bell }
@@ -28,8 +28,6 @@ fn ring_for(tab: BrowserTab, time: Duration) {
 }
 
 fn notebook(tab: BrowserTab) -> List<List<Text>> { Bell.all.map(bell => counts(tab, bell.title)) }
-
-fn saved(tab: BrowserTab) -> Text? { tab.stored(:local, "one-pull-per-bell") }
 
 test "Finish gives the verdict at once, and what it earns is saved" {
   tab = open_firing()

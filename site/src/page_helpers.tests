@@ -1,5 +1,5 @@
 // What the page tests share.
-import test_tabs { BrowserTab, css, role, wait }
+import test_tabs { BrowserTab, css, open_blank_tab, role, wait }
 import ./rules/bells { Bell, Plan }
 import ./rules/strokes { Loudness }
 import ./sound/speaker { Speaker }
@@ -63,3 +63,23 @@ pub fn counts(tab: BrowserTab, bell: Str) -> List<Text> {
   tab.click(role(:tab, bell))
   tab.texts(css(".count"))
 }
+
+pub fn open_phone() -> BrowserTab {
+  tab = open_blank_tab()
+  tab.add_touch_screen()
+  tab.visit("/")
+  tab.resize(390, 844)
+  tab.set_frame_rate(10)
+  tab
+}
+
+// How many pixels down the page has been scrolled.
+pub fn scrolled(tab: BrowserTab) -> F64 { 0.0 - tab.bounding_box(css("main")).y }
+
+// Scrolls until the target is `top` pixels from the top of the window, or the page ends.
+pub fn scroll_to(tab: BrowserTab, target: Str, top: F64) {
+  tab.hover(target)
+  tab.scroll_by(target, 0.0, tab.bounding_box(target).y - top)
+}
+
+pub fn saved(tab: BrowserTab) -> Text? { tab.stored(:local, "one-pull-per-bell") }
