@@ -1,7 +1,7 @@
 // What a finger does on a phone: it scrolls the page or sets a bell, and never both.
 import test_tabs { BrowserTab, css, wait }
 import ./page_helpers {
-  FakeSpeaker, open_phone, readings, scroll_to, scrolled, set_plan, status, waits,
+  FakeSpeaker, open_phone, readings, saved, scroll_to, scrolled, set_plan, status, waits,
 }
 import ./rules/bells { Bell }
 import ./rules/helpers { solution }
@@ -85,4 +85,43 @@ test "a tap sets a slider and catches the bells, and a sideways drag sets it as 
   tab.tap("Release the bells")
   tap_far_left(tab, "Middle height")
   expect status(tab).starts_with("Last peal: Caught") and tab.value("Middle height") == "0"
+}
+
+// All that a scroll has to leave alone.
+fn standing(tab: BrowserTab) -> (Text, Text, Text?, List<Text>) {
+  (knobs(tab), status(tab), saved(tab), tab.texts(css(".notebook [aria-selected=true]")))
+}
+
+fn between(low: F64, high: F64) -> F64 { low + (high - low) * F64(Random.below(1001)) / 1000.0 }
+
+// A swipe sets off any way at all, and then turns any other.
+test "wherever a swipe begins and whichever way it goes, if it scrolls then it does nothing else" {
+  set_time_limit(120s)
+  (tab, is_ringing) = (open_phone(), each(false, true))
+  others = [
+    "Tenor 0.1 s later",
+    css(".timeline"),
+    css(".notebook [role=tabpanel]"),
+    css(".release"),
+  ]
+  var scrolls = 0
+  for target in (sliders + others).flat_map(it => [it, it, it]) {
+    if (status(tab) == "Listen…") != is_ringing { tab.press("r") }
+    scroll_to(tab, target, 400.0)
+    (top, before, box) = (scrolled(tab), standing(tab), tab.bounding_box(target))
+    (x, y) = (between(0.1, 0.9) * box.width, between(0.1, 0.9) * box.height)
+    (turn, next_turn) = (between(0.0, 6.3), between(0.0, 6.3))
+    (far_x, far_y) = (x + 60.0 * turn.cos(), y + 60.0 * turn.sin())
+    tab.finger_down(target, x, y)
+    tab.finger_move(target, far_x, far_y)
+    has_scrolled = scrolled(tab) != top
+    tab.finger_move(target, far_x + 60.0 * next_turn.cos(), far_y + 60.0 * next_turn.sin())
+    tab.finger_up()
+    if has_scrolled or scrolled(tab) != top {
+      expect standing(tab) == before
+      scrolls += 1
+    }
+  }
+
+  expect scrolls >= 10
 }
