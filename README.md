@@ -55,6 +55,7 @@ bells there only if you choose to save it.
   whatever was saved.
 - Finish changes no setting, and does nothing unless a peal is ringing.
 - Catching the bells ends a peal unjudged, and Finish can't undo that.
+- Scrolling never changes a setting, and never ends a peal.
 
 Finish is always shown, stays in one place, and is enabled just while a peal is ringing. It ends the
 peal at once, as if it had rung to its end: the bells return to their heights, the verdict or the
@@ -70,6 +71,13 @@ A bell may wait from 0 to 6 seconds, in tenths:
   whatever its wait. Picking a square or dragging a bell leaves the wait alone.
 - Waits are saved with each request's bells. In a link, a wait other than 0 is its bell's third
   number, in tenths, as in `?bells=70.2-110.4.15-50.12`. Old saves and links have waits of 0.
+
+On a touch screen:
+
+- A tap sets a slider as the finger lifts, and a sideways drag sets it as the finger moves.
+- A slanting swipe from a slider goes by the way that it sets off, however it turns afterward. If
+  that's more up or down than sideways, it only scrolls. Otherwise it only sets the slider.
+- A finger that lands while the page is still moving belongs to that scroll, and sets nothing.
 
 Where the brief and the ticket were silent, these were decided:
 

@@ -2,8 +2,8 @@
 import test_tabs { BrowserTab, css, open_blank_tab, open_tab, wait }
 import ./letters { letter }
 import ./page_helpers {
-  FakeSpeaker, counts, drawn_angle, readings, ring_to_the_end, saved, score, set_bell, set_plan, set_wait,
-  status, waits,
+  FakeSpeaker, counts, drawn_angle, readings, ring_to_the_end, saved, score, set_bell, set_plan,
+  set_wait, status, waits,
 }
 import ./rules/bells { Bell }
 import ./rules/helpers { solution }

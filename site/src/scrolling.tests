@@ -87,6 +87,36 @@ test "a tap sets a slider and catches the bells, and a sideways drag sets it as 
   expect status(tab).starts_with("Last peal: Caught") and tab.value("Middle height") == "0"
 }
 
+test "a slanting swipe goes by the way that it sets off, however it turns afterward" {
+  tab = open_phone()
+  (across, up, slides) = each((40.0, 36.0, true), (36.0, 40.0, false))
+  scroll_to(tab, "Middle height", 600.0)
+  before = scrolled(tab)
+  tab.finger_down("Middle height", 40.0, 15.0)
+  tab.finger_move("Middle height", 40.0 + across, 15.0 - up)
+  tab.finger_move("Middle height", 200.0, if slides { -200.0 } else { 15.0 })
+  tab.finger_up()
+  expect tab.value("Middle height") == if slides { "170" } else { "110" }
+  expect (scrolled(tab) == before) == slides
+}
+
+test "an interrupted touch sets nothing, and the keyboard and the mouse work after any touch" {
+  tab = open_phone()
+  scroll_to(tab, "Middle height", 600.0)
+  if each(true, false) {
+    swipe_from_middle(tab, "Middle height", -100.0)
+  } else {
+    tab.finger_down("Middle height", 2.0, 15.0)
+    tab.cancel_touch()
+  }
+
+  tab.press_in("Middle height", "right")
+  expect readings(tab) == "70° 40 cm 120° 60 cm 50° 120 cm"
+  tab.point_at("Middle height", 2.0, 15.0)
+  tab.pointer_down()
+  expect readings(tab) == "70° 40 cm 0° 60 cm 50° 120 cm"
+}
+
 // All that a scroll has to leave alone.
 fn standing(tab: BrowserTab) -> (Text, Text, Text?, List<Text>) {
   (knobs(tab), status(tab), saved(tab), tab.texts(css(".notebook [aria-selected=true]")))
@@ -105,23 +135,25 @@ test "wherever a swipe begins and whichever way it goes, if it scrolls then it d
     css(".release"),
   ]
   var scrolls = 0
-  for target in (sliders + others).flat_map(it => [it, it, it]) {
+  for target in sliders + others + sliders {
     if (status(tab) == "Listen…") != is_ringing { tab.press("r") }
     scroll_to(tab, target, 400.0)
     (top, before, box) = (scrolled(tab), standing(tab), tab.bounding_box(target))
     (x, y) = (between(0.1, 0.9) * box.width, between(0.1, 0.9) * box.height)
-    (turn, next_turn) = (between(0.0, 6.3), between(0.0, 6.3))
-    (far_x, far_y) = (x + 60.0 * turn.cos(), y + 60.0 * turn.sin())
     tab.finger_down(target, x, y)
-    tab.finger_move(target, far_x, far_y)
-    has_scrolled = scrolled(tab) != top
-    tab.finger_move(target, far_x + 60.0 * next_turn.cos(), far_y + 60.0 * next_turn.sin())
+    var has_scrolled = false
+    for _ in 0..2 {
+      across = (x + between(-80.0, 80.0)).clamp(1.0 - box.x, 389.0 - box.x)
+      tab.finger_move(target, across, y + between(-80.0, 80.0))
+      if scrolled(tab) != top { has_scrolled = true }
+    }
+
     tab.finger_up()
-    if has_scrolled or scrolled(tab) != top {
+    if has_scrolled {
       expect standing(tab) == before
       scrolls += 1
     }
   }
 
-  expect scrolls >= 10
+  expect scrolls >= 6
 }

@@ -5,7 +5,7 @@ h2 { margin: 0; font-size: 1.25rem; font-weight: 500; color: var(--bell) }
 .bell > label > * { grid-column: auto }
 .bell span, .wait label { color: var(--dim) }
 .bell b { text-align: end; font-weight: 600; font-variant-numeric: tabular-nums; white-space: nowrap }
-.bell input { width: 100%; min-width: 0; height: 24px; min-height: 0; margin: 0; accent-color: var(--bell) }
+.bell .slider { width: 100%; min-width: 0; height: 24px; min-height: 0; margin: 0; accent-color: var(--bell) }
 
 /* With a mouse, the buttons are small enough to leave this slider in line with the two above. */
 .wait { --nudge: 22px; display: grid; grid-template-columns: calc(3.4rem - var(--nudge)) var(--nudge) 1fr var(--nudge) calc(3.3rem - var(--nudge)); gap: 4px; align-items: center }
@@ -23,7 +23,7 @@ h2 { margin: 0; font-size: 1.25rem; font-weight: 500; color: var(--bell) }
 /* Three bells abreast leave no room for a finger's buttons beside the slider, so they go above it. */
 @media (681px <= width <= 1080px), (min-width: 681px) and (pointer: coarse) {
   .wait { --nudge: 44px; grid-template-columns: 1fr var(--nudge) var(--nudge) 3.3rem }
-  .wait input { grid-area: 2 / 1 / 3 / -1 }
+  .wait .slider { grid-area: 2 / 1 / 3 / -1 }
 }
 
 @media (max-width: 680px) {
@@ -31,7 +31,7 @@ h2 { margin: 0; font-size: 1.25rem; font-weight: 500; color: var(--bell) }
   .sliders { order: 1; grid-template-columns: 1fr }
   .bell { grid-template-columns: 3.8rem 1fr; align-items: center; padding: 6px 14px 8px; border-top: 1px solid var(--rule) }
   h2 { grid-row: span 2 }
-  .bell input { height: 30px }
+  .bell .slider { height: 30px }
   .wait { --nudge: 44px; grid-column: 1 / -1; grid-template-columns: 2rem var(--nudge) 1fr var(--nudge) 2.2rem; gap: 6px }
   .release-bar { flex-wrap: wrap; padding: 12px 14px }
   .release { flex: 1 0 10.5rem; max-width: 12.2rem; padding-inline: 0 }

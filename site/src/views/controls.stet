@@ -3,6 +3,7 @@ import icons { Icon }
 import ../rules/bells { Bell, Height, Notch, Wait, height_step, highest, last_notch, longest_wait }
 import ../tower
 import ../words { seconds }
+import ./slider { Slider }
 
 pub view Sliders() {
   <div class="sliders">
@@ -18,28 +19,28 @@ view BellSliders(bell: Bell) {
     <h2>{bell.title}</h2>
     <label>
       <span>"Height"</span>
-      <input
-        type="range"
+      <Slider
+        class="slider"
         aria-label="{bell.title} height"
         aria-valuetext="{@setting.height} degrees"
         min={tower.lowest}
         max={highest}
         step={height_step}
-        value={@setting.height}
-        on.input={tower.set_height(bell, value)}
+        position={@setting.height}
+        on.set={tower.set_height(bell, value)}
       />
       <b>"{@setting.height}°"</b>
     </label>
     <label>
       <span>"Clapper"</span>
-      <input
-        type="range"
+      <Slider
+        class="slider"
         aria-label="{bell.title} clapper"
         aria-valuetext={@length}
         min="1"
         max={last_notch}
-        value={@setting.notch}
-        on.input={tower.set_notch(bell, value)}
+        position={@setting.notch}
+        on.set={tower.set_notch(bell, value)}
       />
       <b>{@length}</b>
     </label>
@@ -56,16 +57,16 @@ view WaitSlider(bell: Bell) {
     <Nudge bell={bell} to={Wait.of(@wait - 1)} aria-label="{bell.title} 0.1 s sooner">
       <Icon name={icons.minus}/>
     </Nudge>
-    <input
+    <Slider
+      class="slider"
       id="wait-{bell.name}"
-      type="range"
       aria-label="{bell.title} wait"
       aria-valuetext="{F64(@wait) / 10.0} seconds"
       min="0"
       max={longest_wait}
       disabled={not tower.may_wait}
-      value={@wait}
-      on.input={tower.set_wait(bell, value)}
+      position={@wait}
+      on.set={tower.set_wait(bell, value)}
     />
     <Nudge bell={bell} to={Wait.of(@wait + 1)} aria-label="{bell.title} 0.1 s later">
       <Icon name={icons.plus}/>
