@@ -1,5 +1,5 @@
 // What a finger does on a phone: it scrolls the page or sets a bell, and never both.
-import test_tabs { BrowserTab, css, wait }
+import test_tabs { BrowserTab, css, role, wait }
 import ./page_helpers {
   FakeSpeaker, open_phone, readings, saved, scroll_to, scrolled, set_plan, status, waits,
 }
@@ -115,6 +115,47 @@ test "an interrupted touch sets nothing, and the keyboard and the mouse work aft
   tab.point_at("Middle height", 2.0, 15.0)
   tab.pointer_down()
   expect readings(tab) == "70° 40 cm 0° 60 cm 50° 120 cm"
+}
+
+fn belfry() -> Text { role(:img, "The belfry") }
+
+// The place is in the picture's coordinates, and the distance is in pixels.
+fn swipe_picture(tab: BrowserTab, x: F64, y: F64, down: F64) {
+  zoom = 960.0 / tab.bounding_box(belfry()).width
+  tab.finger_down(belfry(), x, y)
+  tab.finger_move(belfry(), x, y + down * zoom)
+  tab.finger_up()
+}
+
+test "a swipe from the belfry's wall scrolls, with the phone either way up" {
+  tab = open_phone()
+  if each(false, true) {
+    tab.resize(844, 390)
+    scroll_to(tab, belfry(), 220.0)
+  }
+
+  before = scrolled(tab)
+  swipe_picture(tab, 20.0, 20.0, -200.0)
+  expect scrolled(tab) > before + 150.0 and readings(tab) == "70° 40 cm 110° 60 cm 50° 120 cm"
+}
+
+test "a finger pulls a rope without scrolling" {
+  tab = open_phone()
+  scroll_to(tab, belfry(), 200.0)
+  before = scrolled(tab)
+  swipe_picture(tab, 96.0, 270.0, 100.0)
+  expect scrolled(tab) == before > 0.0 and readings(tab) == "170° 40 cm 110° 60 cm 50° 120 cm"
+}
+
+test "during a peal, a swipe from a rope scrolls, and the peal rings on" {
+  tab = open_phone()
+  tab.tap("Release the bells")
+  wait(1s)
+  swipe_picture(tab, 703.0, 270.0, -200.0)
+  expect scrolled(tab) > 150.0 and status(tab) == "Listen…"
+  wait(20s)
+  expect status(tab) == "That was 15 strokes, which is 8 too many."
+  expect readings(tab) == "70° 40 cm 110° 60 cm 50° 120 cm"
 }
 
 // All that a scroll has to leave alone.
