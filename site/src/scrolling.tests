@@ -3,9 +3,10 @@ import test_tabs { BrowserTab, css, role, wait }
 import ./page_helpers {
   FakeSpeaker, open_phone, readings, saved, scroll_to, scrolled, set_plan, status, waits,
 }
-import ./rules/bells { Bell }
+import ./rules/bells { Bell, Plan, Setting }
 import ./rules/helpers { solution }
 import ./sound/speaker { Speaker }
+import ./views/grips { Point, grip_at }
 
 with test_tabs, Speaker = FakeSpeaker {}
 
@@ -197,4 +198,52 @@ test "wherever a swipe begins and whichever way it goes, if it scrolls then it d
   }
 
   expect scrolls >= 6
+}
+
+test "a swipe from anywhere in the picture scrolls, unless there's something there to hold" {
+  set_time_limit(120s)
+  (tab, is_ringing) = (open_phone(), each(false, true))
+  plan = Plan(Setting(70, 2), Setting(110, 4), Setting(50, 12))
+  rope_body_and_ball = [(96.0, 270.0), (846.0, 209.0), (901.0, 255.0)]
+  anywhere = List.filled_by(12, _ => (between(10.0, 950.0), between(10.0, 374.0)))
+  for (x, y) in anywhere + rope_body_and_ball {
+    if is_ringing and status(tab) != "Listen…" { tab.press("r") }
+    scroll_to(tab, belfry(), 250.0)
+    (top, before) = (scrolled(tab), standing(tab))
+    swipe_picture(tab, x, y, if Random.below(2) == 0 { -60.0 } else { 60.0 })
+    if is_ringing or grip_at(plan, Point { x, y }) is none {
+      expect scrolled(tab) != top and standing(tab) == before
+    } else {
+      expect scrolled(tab) == top
+      set_plan(tab, plan)
+    }
+  }
+}
+
+test "while one finger holds a rope, neither it nor another scrolls, whichever landed first" {
+  tab = open_phone()
+  fingers = [(1, 96.0, 270.0), (2, 20.0, 20.0)]
+  for (finger, x, y) in each(fingers, [fingers[1], fingers[0]]) {
+    tab.finger_down(belfry(), x, y, finger: finger)
+  }
+
+  tab.finger_move(belfry(), 20.0, -200.0, finger: 2)
+  tab.finger_move(belfry(), 96.0, 242.0, finger: 1)
+  expect scrolled(tab) == 0.0 and readings(tab) == "30° 40 cm 110° 60 cm 50° 120 cm"
+}
+
+test "a finger that lands while another is scrolling sets nothing" {
+  tab = open_phone()
+  tab.finger_down(belfry(), 20.0, 200.0)
+  tab.finger_move(belfry(), 20.0, -400.0)
+  before = standing(tab)
+  if each(true, false) {
+    tab.finger_down(belfry(), 703.0, 270.0, finger: 2)
+    tab.finger_move(belfry(), 703.0, 330.0, finger: 2)
+  } else {
+    tab.finger_down("Treble height", 2.0, 15.0, finger: 2)
+  }
+
+  for finger in [2, 1] { tab.finger_up(finger: finger) }
+  expect scrolled(tab) > 150.0 and standing(tab) == before
 }
