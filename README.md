@@ -77,6 +77,8 @@ On a touch screen:
 - A tap sets a slider as the finger lifts, and a sideways drag sets it as the finger moves.
 - A slanting swipe from a slider goes by the way that it sets off, however it turns afterward. If
   that's more up or down than sideways, it only scrolls. Otherwise it only sets the slider.
+- A finger that takes hold of a bell, a rope or a ball drags it, and the page holds still. Any other
+  swipe on the picture scrolls. Nothing can be held while a peal rings.
 - A finger that lands while the page is still moving belongs to that scroll, and sets nothing.
 
 Where the brief and the ticket were silent, these were decided:

@@ -130,13 +130,14 @@ fn swipe_picture(tab: BrowserTab, x: F64, y: F64, down: F64) {
 
 test "a swipe from the belfry's wall scrolls, with the phone either way up" {
   tab = open_phone()
-  if each(false, true) {
-    tab.resize(844, 390)
-    scroll_to(tab, belfry(), 220.0)
-  }
 
+  // Sideways, the picture fills the screen, so there's only room to swipe up from lower on the
+  // wall.
+  (width, height, y) = each((390, 844, 20.0), (844, 390, 200.0))
+  tab.resize(width, height)
+  scroll_to(tab, belfry(), F64(height - 340))
   before = scrolled(tab)
-  swipe_picture(tab, 20.0, 20.0, -200.0)
+  swipe_picture(tab, 20.0, y, -200.0)
   expect scrolled(tab) > before + 150.0 and readings(tab) == "70° 40 cm 110° 60 cm 50° 120 cm"
 }
 

@@ -1,3 +1,3 @@
-svg { display: block; width: 100%; touch-action: none; user-select: none; --haul: .6s }
+svg { display: block; width: 100%; user-select: none; --haul: .6s }
 .can-grip { cursor: grab }
 .gripped { cursor: grabbing; --haul: .12s }

@@ -1,4 +1,5 @@
 // The picture of the three bells.
+import browser
 import ../rules/bells { Bell }
 import ../tower
 import ./grips { Grip, Point, grip_at }
@@ -26,6 +27,13 @@ pub view Belfry() {
     if not @grips.any((_, other) => other.bell == grip.bell) { @grips[event.id] = grip }
   }
 
+  // This comes just after take_hold, and stops the page from scrolling while anything is held. That
+  // can't be done if the page is already moving, and then the finger holds nothing.
+  fn hold_or_scroll(event: TouchEvent) {
+    if not event.cancelable { @grips = Map() }
+    if not @grips.is_empty() { event.prevent_default() }
+  }
+
   fn follow(event: PointerEvent) {
     @is_over_a_grip = grip_at(tower.plan, point_of(event)) is not none
     if @grips.get(event.id) is some(grip) {
@@ -46,6 +54,7 @@ pub view Belfry() {
     aria-label="The belfry"
     class.can-grip={@is_over_a_grip and not tower.is_ringing}
     class.gripped={not @grips.is_empty()}
+    on.mount={element.on_touchstart(touch => hold_or_scroll(touch), passive: false)}
     on.pointerdown={take_hold(event)}
     on.pointermove={follow(event)}
     on.pointerup={@grips.swap_remove(event.id)}
