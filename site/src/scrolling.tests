@@ -1,5 +1,5 @@
-// What a finger does on a phone: it scrolls the page or sets a bell, and never both.
-import test_tabs { BrowserTab, css, role, wait }
+// A gesture scrolls the page or sets a bell, and never both.
+import test_tabs { BrowserTab, css, open_tab, role, wait }
 import ./page_helpers {
   FakeSpeaker, open_phone, readings, saved, scroll_to, scrolled, set_plan, status, waits,
 }
@@ -247,4 +247,18 @@ test "a finger that lands while another is scrolling sets nothing" {
 
   for finger in [2, 1] { tab.finger_up(finger: finger) }
   expect scrolled(tab) > 150.0 and standing(tab) == before
+}
+
+test "turning the wheel while the mouse holds a rope, a bell or a ball doesn't drag it" {
+  tab = open_tab("/")
+  tab.resize(1280, 600)
+  (x, y) = each((96.0, 270.0), (846.0, 209.0), (901.0, 255.0))
+  tab.point_at(belfry(), x, y)
+  tab.pointer_down()
+  tab.scroll_by(belfry(), 0.0, 40.0)
+
+  // The pointer is where it was in the window, give or take a tremble.
+  tab.point_at(belfry(), x + 1.0, y + 40.0 * 960.0 / tab.bounding_box(belfry()).width)
+  tab.pointer_up()
+  expect scrolled(tab) == 40.0 and readings(tab) == "70° 40 cm 110° 60 cm 50° 120 cm"
 }
