@@ -10,34 +10,44 @@ import ./scenery { Scenery }
 // In milliseconds of the peal.
 const spark_life = 900
 
-// The event gives pixels on the screen, and the picture may be drawn at any size.
-fn point_of(event: PointerEvent) -> Point {
+// A drag is measured from where the picture's corner was when it began, so that only the pointer's
+// own movement counts, and not the page's scrolling.
+data Drag { grip: Grip, corner: Point }
+
+fn corner_of(event: PointerEvent) -> Point {
+  Point { x: event.client_x - event.x, y: event.client_y - event.y }
+}
+
+// The event gives pixels in the window, and the picture may be drawn at any size.
+fn point_of(event: PointerEvent, corner: Point) -> Point {
   zoom = layout.width / event.width
-  Point { x: event.x * zoom, y: event.y * zoom }
+  Point { x: (event.client_x - corner.x) * zoom, y: (event.client_y - corner.y) * zoom }
 }
 
 pub view Belfry() {
   // What each pointer has hold of, so that two fingers can raise two bells.
-  var grips = Map<Int, Grip>()
+  var drags = Map<Int, Drag>()
   var is_over_a_grip = false
 
   fn take_hold(event: PointerEvent) {
     if event.button != 0 or tower.is_ringing { return }
-    grip = grip_at(tower.plan, point_of(event)) else return
-    if not @grips.any((_, other) => other.bell == grip.bell) { @grips[event.id] = grip }
+    corner = corner_of(event)
+    grip = grip_at(tower.plan, point_of(event, corner)) else return
+    if @drags.any((_, other) => other.grip.bell == grip.bell) { return }
+    @drags[event.id] = Drag { grip, corner }
   }
 
   // This comes just after take_hold, and stops the page from scrolling while anything is held. That
   // can't be done if the page is already moving, and then the finger holds nothing.
   fn hold_or_scroll(event: TouchEvent) {
-    if not event.cancelable { @grips = Map() }
-    if not @grips.is_empty() { event.prevent_default() }
+    if not event.cancelable { @drags = Map() }
+    if not @drags.is_empty() { event.prevent_default() }
   }
 
   fn follow(event: PointerEvent) {
-    @is_over_a_grip = grip_at(tower.plan, point_of(event)) is not none
-    if @grips.get(event.id) is some(grip) {
-      tower.adjust(grip.bell, grip.setting_at(point_of(event)))
+    @is_over_a_grip = grip_at(tower.plan, point_of(event, corner_of(event))) is not none
+    if @drags.get(event.id) is some(drag) {
+      tower.adjust(drag.grip.bell, drag.grip.setting_at(point_of(event, drag.corner)))
     }
   }
 
@@ -45,7 +55,7 @@ pub view Belfry() {
   task let_go {
     restart on tower.is_ringing, tower.request
 
-    @grips = Map()
+    @drags = Map()
   }
 
   <svg
@@ -53,12 +63,12 @@ pub view Belfry() {
     role="img"
     aria-label="The belfry"
     class.can-grip={@is_over_a_grip and not tower.is_ringing}
-    class.gripped={not @grips.is_empty()}
+    class.gripped={not @drags.is_empty()}
     on.mount={element.on_touchstart(touch => hold_or_scroll(touch), passive: false)}
     on.pointerdown={take_hold(event)}
     on.pointermove={follow(event)}
-    on.pointerup={@grips.swap_remove(event.id)}
-    on.pointercancel={@grips.swap_remove(event.id)}
+    on.pointerup={@drags.swap_remove(event.id)}
+    on.pointercancel={@drags.swap_remove(event.id)}
   >
     <Metals/>
     <Scenery met={tower.met}/>
