@@ -1,5 +1,5 @@
 // The release button and Finish keep their place in the window, whatever a peal does.
-import test_tabs { BoundingBox, BrowserTab, css, open_tab, wait }
+import test_tabs { BoundingBox, BrowserTab, css, open_tab, role, wait }
 import ./page_helpers { FakeSpeaker, open_phone, scroll_to, scrolled, status }
 import ./sound/speaker { Speaker }
 
@@ -67,4 +67,66 @@ test "in a narrow window, Finish stays put as a long sentence gives way to a sho
   before = places(tab)
   tab.press("r")
   expect places(tab) == before and status(tab) == "Listen…"
+}
+
+type Ending = rung_out | finished | caught | changed | other_request
+
+// None of these moves the pointer or the focus, which might scroll the page.
+fn end_peal(tab: BrowserTab, ending: Ending) {
+  match ending {
+    :rung_out => wait(30s)
+    :finished => tab.press("f")
+    :caught => tab.press("r")
+    :changed => tab.fire_event("Tenor 0.1 s later", "click")
+    :other_request => {
+      is_open = tab.is_visible(css("h3", text: "Ring for pleasure"))
+      tab.fire_event(
+        role(:tab, if is_open { "10. The Angelus" } else { "Ring for pleasure" }),
+        "click",
+      )
+    }
+  }
+}
+
+// The buttons go to the window's top, its bottom or anywhere between, as far as the page allows.
+fn scroll_anywhere(tab: BrowserTab, height: Int) {
+  tops = [-30, 6, Random.below(height), height - 10]
+  scroll_to(tab, css(".release"), F64(tops[Random.below(4)]))
+}
+
+// A browser scrolls by whole pixels, while a letter's height has fractions.
+fn expect_at(tab: BrowserTab, before: [BoundingBox]) {
+  for i, box in places(tab) {
+    expect box.x == before[i].x and box.y.is_near(before[i].y, 0.51)
+  }
+}
+
+test "in any window, however it's scrolled and however a peal ends, the buttons hold still" {
+  set_time_limit(120s)
+  (width, height) = each((340, 700), (390, 844), (681, 1000), (844, 390), (900, 1650), (1280, 720))
+  tab = open_window(width, height)
+  tab.press("h")
+
+  // The peals are rung with neither list open, one, both, and the other.
+  for list in ["strokes", "pencil marks", "strokes", "pencil marks"] {
+    for ending in Ending.all {
+      scroll_anywhere(tab, height)
+      var before = places(tab)
+      tab.press("r")
+      expect_at(tab, before)
+      wait(1s)
+      expect_at(tab, before)
+      if Random.below(2) == 0 {
+        scroll_anywhere(tab, height)
+        before = places(tab)
+      }
+
+      expect status(tab) == "Listen…"
+      end_peal(tab, ending)
+      expect status(tab) != "Listen…"
+      expect_at(tab, before)
+    }
+
+    tab.click("List the {list}")
+  }
 }
