@@ -56,6 +56,7 @@ bells there only if you choose to save it.
 - Finish changes no setting, and does nothing unless a peal is ringing.
 - Catching the bells ends a peal unjudged, and Finish can't undo that.
 - Scrolling never changes a setting, and never ends a peal.
+- The release button and Finish never move in the window because a peal started, rang on or ended.
 
 Finish is always shown, stays in one place, and is enabled just while a peal is ringing. It ends the
 peal at once, as if it had rung to its end: the bells return to their heights, the verdict or the
@@ -96,6 +97,8 @@ Where the brief and the ticket were silent, these were decided:
 - Strokes that are still to come at Finish, even from a bell that's waiting, are drawn, counted and
   judged, and never sound. Notes that have begun ring on, as they do after a catch.
 - A letter keeps its size when its request is met, since on a phone it would otherwise move Finish.
+- If the page gets shorter while the buttons are in view, it leaves spare room at its foot, until
+  the player scrolls back up.
 - Where bells have to take turns, strokes less than 0.1 s apart are a clash.
 - The request for silence holds every bell at 90° or higher, or it could be met by doing nothing.
   A peal that starts lower isn't judged.

@@ -15,6 +15,7 @@ import ./views/notebook_chart { NotebookChart }
 import ./views/post { Post }
 import ./views/share { ShareButton }
 import ./views/status { Status }
+import ./views/steady { Prop }
 import ./views/timeline { StrokeLists, Timeline }
 
 with Speaker = WebSpeaker {}
@@ -69,6 +70,7 @@ view Page() {
     if @shows_help {
       <Help on.close={@shows_help = false}><shortcuts.Sheet commands={commands}/></Help>
     }
+    <Prop/>
     <Tooltips/>
     <ToastList/>
   </main>

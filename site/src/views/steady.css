@@ -1,0 +1,1 @@
+.prop { position: absolute; top: 0; width: 1px; pointer-events: none }
