@@ -99,6 +99,9 @@ Where the brief and the ticket were silent, these were decided:
 - A letter keeps its size when its request is met, since on a phone it would otherwise move Finish.
 - If the page gets shorter while the buttons are in view, it leaves spare room at its foot, until
   the player scrolls back up.
+- Where the letter is above the buttons, they hold still even when opening another ends the peal. A
+  shorter letter then has a gap below it until the next is opened, and for a longer one the page
+  scrolls. With no peal ringing, a new letter moves them.
 - Where bells have to take turns, strokes less than 0.1 s apart are a clash.
 - The request for silence holds every bell at 90° or higher, or it could be met by doing nothing.
   A peal that starts lower isn't judged.

@@ -1,6 +1,7 @@
 // The release button and Finish keep their place in the window, whatever a peal does.
 import test_tabs { BoundingBox, BrowserTab, css, open_tab, role, wait }
-import ./page_helpers { FakeSpeaker, open_phone, scroll_to, scrolled, status }
+import ./page_helpers { FakeSpeaker, open_phone, scroll_to, set_plan, status }
+import ./rules/helpers { solution }
 import ./sound/speaker { Speaker }
 
 with test_tabs, Speaker = FakeSpeaker {}
@@ -69,6 +70,35 @@ test "in a narrow window, Finish stays put as a long sentence gives way to a sho
   expect places(tab) == before and status(tab) == "Listen…"
 }
 
+test "on a phone, the buttons hold still as a letter's own button ends a peal" {
+  tab = open_phone()
+  ending = each("Back to my own bells", "Next request")
+  if ending == "Next request" {
+    set_plan(tab, solution(:seven))
+    for key in ["r", "f"] { tab.press(key) }
+  } else {
+    tab.visit("/?bells=60.1-0.1-50.12")
+  }
+
+  scroll_to(tab, "Release the bells", 700.0)
+  before = places(tab)
+  for name in ["Release the bells", ending] { tab.tap(name) }
+  expect tab.is_visible("Release the bells")
+  expect places(tab) == before
+}
+
+test "the gap below a shorter letter lasts until another is opened" {
+  tab = open_window(390, 844)
+  tab.click("Ring for pleasure")
+  alone = places(tab)
+  for name in ["10. The Angelus", "Release the bells"] { tab.click(name) }
+  before = places(tab)
+  tab.double_click("Ring for pleasure")
+  expect places(tab) == before
+  for name in ["10. The Angelus", "Ring for pleasure"] { tab.click(name) }
+  expect places(tab) == alone and alone != before
+}
+
 type Ending = rung_out | finished | caught | changed | other_request
 
 // None of these moves the pointer or the focus, which might scroll the page.
@@ -94,13 +124,6 @@ fn scroll_anywhere(tab: BrowserTab, height: Int) {
   scroll_to(tab, css(".release"), F64(tops[Random.below(4)]))
 }
 
-// A browser scrolls by whole pixels, while a letter's height has fractions.
-fn expect_at(tab: BrowserTab, before: [BoundingBox]) {
-  for i, box in places(tab) {
-    expect box.x == before[i].x and box.y.is_near(before[i].y, 0.51)
-  }
-}
-
 test "in any window, however it's scrolled and however a peal ends, the buttons hold still" {
   set_time_limit(120s)
   (width, height) = each((340, 700), (390, 844), (681, 1000), (844, 390), (900, 1650), (1280, 720))
@@ -113,9 +136,9 @@ test "in any window, however it's scrolled and however a peal ends, the buttons 
       scroll_anywhere(tab, height)
       var before = places(tab)
       tab.press("r")
-      expect_at(tab, before)
+      expect places(tab) == before
       wait(1s)
-      expect_at(tab, before)
+      expect places(tab) == before
       if Random.below(2) == 0 {
         scroll_anywhere(tab, height)
         before = places(tab)
@@ -124,7 +147,7 @@ test "in any window, however it's scrolled and however a peal ends, the buttons 
       expect status(tab) == "Listen…"
       end_peal(tab, ending)
       expect status(tab) != "Listen…"
-      expect_at(tab, before)
+      expect places(tab) == before
     }
 
     tab.click("List the {list}")

@@ -4,6 +4,7 @@ import widgets/tabs
 import ../letters { letter }
 import ../rules/requests { Request }
 import ../tower
+import ./steady
 
 // The last tab has no request.
 const choices: List<Request?> = Request.all.map(request => some(request)) + [none]
@@ -14,8 +15,18 @@ fn tab_name(choice: Request?) -> Text {
   if tower.met.has(request) { "{title} (done)" } else { title }
 }
 
+fn open(choice: Request?) {
+  if choice != tower.request { steady.allow_for_next_letter() }
+  tower.choose(choice)
+}
+
+fn give_back() {
+  steady.allow_for_next_letter()
+  tower.give_back()
+}
+
 pub view Post() {
-  <section class="post" aria-label="Village requests">
+  <section class="post" style.--gap-below="{steady.letter_gap}px" aria-label="Village requests">
     <header>
       <h2>"Village requests"</h2>
       <span class="score">"{tower.met_count} of {Request.all.size} done"</span>
@@ -25,7 +36,7 @@ pub view Post() {
       aria-label="Requests"
       items={choices}
       selected={tower.request}
-      on.select={tower.choose(value)}
+      on.select={open(value)}
     >
       view label(choice) { <Seal choice={choice}/> }
     </tabs.Tabs>
@@ -71,7 +82,7 @@ view Sheet(request: Request, is_done: Bool) {
     if not is_done {
       <details><summary>"A hint"</summary><p>{@words.hint}</p></details>
     } else if tower.next_request is some(next) and next != request {
-      <button class="next" on.click={tower.choose(next)}>
+      <button class="next" on.click={open(next)}>
         "Next request" <Icon name={icons.arrow_right}/>
       </button>
     } else {
@@ -89,7 +100,7 @@ view Leisure() {
     if tower.borrowed is not none {
       <p class="terms">"These bells came from a link, and aren't saved."</p>
       <button class="next" on.click={tower.keep_borrowed()}>"Save them in place of mine"</button>
-      <button class="next" on.click={tower.give_back()}>"Back to my own bells"</button>
+      <button class="next" on.click={give_back()}>"Back to my own bells"</button>
     }
   </article>
 }
