@@ -103,6 +103,15 @@ async function openTab(send, url) {
         await ear.wait(0);
       }, label),
 
+    // `key` is what the key gives in the keyboard's layout, and `code` names its place.
+    async press(key, code, modifiers = 0) {
+      for (const type of ["keyDown", "keyUp"]) {
+        await send("Input.dispatchKeyEvent", { type, key, code, modifiers }, sessionId);
+      }
+
+      await run(() => ear.wait(0));
+    },
+
     // Closes the tab, and returns all the sound that it made.
     async finish() {
       const { rate, left, right } = await run(() => ear.finish());
