@@ -37,3 +37,43 @@ test("in a Dvorak layout, they go by their letters", async () => {
   await tab.press("r", "KeyO");
   assert.equal((await state(tab)).sentence, "Listen…");
 });
+
+// Thai and Hindi have vowel and tone signs on some of those keys, and the last has Caps Lock on.
+const layouts = {
+  Greek: "ρημφ",
+  Hebrew: "ריצכ",
+  Arabic: "قاةب",
+  Armenian: "րհմֆ",
+  Georgian: "რჰმფ",
+  Korean: "ㄱㅗㅡㄹ",
+  Thai: ["พ", "\u0e49", "ท", "ด"],
+  Hindi: ["\u0940", "प", "स", "\u093f"],
+  Ukrainian: "КРЬА",
+};
+
+for (const [name, letters] of Object.entries(layouts)) {
+  test(`in ${name}, the keys go by their places too`, () => assertKeysWork(letters));
+}
+
+const [alt, ctrl, shift] = [1, 2, 8];
+
+test("a Latin letter, a sign or a browser's own shortcut never goes by its place", async () => {
+  const tab = await browser.open("/");
+  const before = await state(tab);
+  for (const code of ["KeyR", "KeyH", "KeyM"]) {
+    for (const key of [..."péığßøệ,;5€µ№", "Dead", "Unidentified"]) await tab.press(key, code);
+    for (const modifier of [alt, ctrl]) await tab.press("к", code, modifier);
+    assert.deepEqual(await state(tab), before);
+  }
+});
+
+test("the help opens by a question mark, or by a letter in its place", async () => {
+  for (const [key, code] of [["?", "Digit7"], ["ฦ", "Slash"]]) {
+    const tab = await browser.open("/");
+    const showsHelp = () => tab.run(() => document.querySelector("dialog") !== null);
+    await tab.press("ฝ", "Slash");
+    assert(!(await showsHelp()));
+    await tab.press(key, code, shift);
+    assert(await showsHelp());
+  }
+});
