@@ -73,6 +73,10 @@ A bell may wait from 0 to 6 seconds, in tenths:
 - Waits are saved with each request's bells. In a link, a wait other than 0 is its bell's third
   number, in tenths, as in `?bells=70.2-110.4.15-50.12`. Old saves and links have waits of 0.
 
+A key that gives a Latin letter goes by that letter, wherever it is. One that gives a letter of
+another alphabet goes by its place on a US keyboard. Vowel and tone signs, as in Thai and Hindi, count
+as letters.
+
 On a touch screen:
 
 - A tap sets a slider as the finger lifts, and a sideways drag sets it as the finger moves.

@@ -3,6 +3,7 @@ import icons { Icon }
 import widgets/shortcuts { Command }
 import widgets/toasts { ToastList }
 import widgets/tooltips { Tooltips }
+import ./keyboard
 import ./rules/progress { Progress }
 import ./rules/ringing { Ringing }
 import ./sound/playback
@@ -45,7 +46,7 @@ var shows_help = false
 fn press(event: KeyEvent) {
   // A key that's held down would release and catch the bells over and over.
   if event.repeat { return }
-  shortcut = @listener.press(event, commands) else return
+  shortcut = @listener.press(keyboard.in_latin(event), commands) else return
   match shortcut {
     :release => tower.release_or_catch()
     :finish => tower.finish()
