@@ -9,17 +9,9 @@ It's written in Stet, whose pages are experimental. It has been tried only in Ch
 
     stet run --watch       # serves it at http://127.0.0.1:8080 (needs Node 22.15 or later)
     stet test              # runs the tests, some of them in Chromium
-    stet test --scripts    # also listens to the built page (needs Chromium 140 or later)
+    stet test --scripts    # also tries the built page's sound and keys (needs Chromium 140 or later)
     stet prove             # proves the claims
     stet release           # writes the site to site/dist
-
-## An open question
-
-Should Finish draw the strokes that it skips? The ticket's cases all press it after the last stroke.
-Pressed sooner, it now judges the whole peal and draws all of it, though the rest never sounds. To
-judge only what had sounded would let a player stop at the seventh of fifteen strokes, and would put
-wrong counts in the notebook. The price is that the timeline can show strokes that nobody heard, as
-it does when the page is muted.
 
 ## Playing
 
@@ -61,6 +53,8 @@ bells there only if you choose to save it.
 Finish is always shown, stays in one place, and is enabled just while a peal is ringing. It ends the
 peal at once, as if it had rung to its end: the bells return to their heights, the verdict or the
 count appears, a request that's met is earned, and the notebook takes each raised bell's count.
+Strokes that are still to come, even from a bell that's waiting, are drawn, counted and judged, and
+never sound. So a request may be earned unheard.
 
 A bell may wait from 0 to 6 seconds, in tenths:
 
@@ -98,8 +92,7 @@ Where the brief and the ticket were silent, these were decided:
 - A peal is judged only once the bells are still and the clappers are tied, or Finish has skipped to
   then. Catching them, changing a setting or opening another request ends it unjudged. Hiding the
   tab pauses it.
-- Strokes that are still to come at Finish, even from a bell that's waiting, are drawn, counted and
-  judged, and never sound. Notes that have begun ring on, as they do after a catch.
+- Notes that have begun ring on after Finish, as they do after a catch.
 - A letter keeps its size when its request is met, since on a phone it would otherwise move Finish.
 - If the page gets shorter while the buttons are in view, it leaves spare room at its foot, until
   the player scrolls back up.
@@ -124,6 +117,8 @@ Where the brief and the ticket were silent, these were decided:
   under `one-pull-per-bell.unread`.
 - A slow device gets no longer lag, so its strokes are up to 6 ms out of rhythm at 24 frames a
   second, and about 60 ms at 10.
+- On a live audio clock, notes can be about 10 ms out of rhythm, and more on a slow device.
+- Two windows that save within a few milliseconds may lose one's change.
 - In an old save, 42 settings may read one too few in the notebook until they're rung again. Their
   pencil marks are right.
 - Each stroke that follows its own bell's last within 0.4 s is a double knock, so three quick
@@ -195,16 +190,21 @@ These are **only tested**:
 - That every request can be met, and that none is met by the bells that it opens with.
 - That the page rings the bells as its sliders show them, keeps time by the clock, pauses while it's
   hidden, and judges a peal against the request that it was rung for.
-- That Finish does nothing unless a peal is ringing, can't undo a catch, leaves a link's bells and
-  Hurry alone, and stays in one place. REVIEWS.md has a case in which it moves.
+- That Finish does nothing unless a peal is ringing, can't undo a catch, and leaves a link's bells
+  and Hurry alone.
+- That the release button and Finish hold still. `steady.tests` scrolls to random places in six
+  windows, with each list open and closed, and ends peals in five ways.
+- That scrolling changes nothing, and that the picture scrolls. `scrolling.tests` makes random swipes
+  on an emulated touch screen. It can't leave the page gliding, and no real phone has been tried.
+- The keys, which `site/test/keys.mjs` presses in other layouts.
 - Which fault a miss reports, which stroke was out of turn, the number or limit that it says was
   wanted, and its figures for knocks and for the time between strokes.
 - The picture, the timeline and the drawing of its marks, the notebook, dragging, saving and links.
 
 ## The code
 
-The page is in site/src. The script that listens to it is in site/test, and is JavaScript because it
-has to stand in for part of the browser.
+The page is in site/src. The scripts that listen to it and press its keys are in site/test, and are
+JavaScript because they have to stand in for part of the browser, and for a keyboard.
 
 | | |
 |-|-|
@@ -212,10 +212,12 @@ has to stand in for part of the browser.
 | `sound/` | The bells' partials, the port that plays them, and the playback that calls it |
 | `tower.stet` | The page's state, and the loop that plays a peal |
 | `pencil.stet` | The pencil marks for the bells as they're set |
+| `keyboard.stet` | Reading a key in any layout |
 | `views/` | What's drawn, with a style sheet beside each view |
 | `letters.stet`, `words.stet` | What the villagers and the verdicts say |
 
 The page uses Stet's look, icons, tabs, dialog, toasts, tooltips and shortcuts. It leaves out
 extra/data_table, because the notebook is a chart of two settings with no rows to sort or filter, and
 the lists of strokes and of marks are plain lists in order of time. It also leaves out extra/gestures
-and extra/zoomable, which pan and zoom a whole picture, while here each finger holds its own bell.
+and extra/zoomable, which pan and zoom a whole picture, while here each finger holds its own bell,
+and widgets/range_slider, which has two thumbs.

@@ -3,8 +3,8 @@ import browser
 import page { Rect }
 import ../tower
 
-// How far down the page the window's bottom edge is. It's none if the page isn't scrolled, or if the
-// buttons have gone off the top.
+// How far down the page the window's bottom edge is. It's none if the page isn't scrolled, or if
+// the buttons have gone off the top.
 var floor: F64? = none
 
 // The pixels left empty below a letter that's shorter than the one whose peal it ended.
@@ -25,8 +25,9 @@ task follow_the_window {
   }
 }
 
-// Call this just before the letter changes. That ends any peal, and in a narrow window the letter is
-// above the buttons. So a shorter one gets a gap below it, and for a longer one the page scrolls.
+// Call this just before the letter changes. That ends any peal, and in a narrow window the letter
+// is above the buttons. So a shorter one gets a gap below it, and for a longer one the page
+// scrolls.
 pub action allow_for_next_letter() {
   restart if running
 
