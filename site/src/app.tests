@@ -1,5 +1,5 @@
 import test_tabs { css, open_tab, role, wait }
-import ./page_helpers { status }
+import ./page_helpers { open_window, status }
 
 with test_tabs
 
@@ -37,15 +37,13 @@ test "the other keys do what the help says" {
 }
 
 test "the page fits a phone, a tablet and a laptop" {
-  tab = open_tab("/")
-  tab.resize(each(340, 390, 720, 1100, 1280), 800)
+  tab = open_window(each(340, 390, 720, 1100, 1280), 800)
   expect not tab.overflows_horizontally(css("html"))
   expect not tab.overflows_horizontally(css(".tower"))
 }
 
 test "on a laptop, the bells and their timeline show together" {
-  tab = open_tab("/")
-  tab.resize(1440, 700)
+  tab = open_window(1440, 700)
   (belfry, timeline) =
     (tab.bounding_box(role(:img, "The belfry")), tab.bounding_box(css(".timeline")))
   expect belfry.y >= 0.0 and timeline.y + timeline.height <= 700.0

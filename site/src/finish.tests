@@ -1,9 +1,10 @@
 // The Finish button and its key, across the whole page.
-import test_tabs { BrowserTab, css, open_blank_tab, open_tab, wait }
+import test_tabs { BrowserTab, css, open_tab, wait }
 import ./letters { letter }
 import ./page_helpers {
-  FakeSpeaker, counts, drawn_angle, readings, ring_to_the_end, saved, score, set_bell, set_plan,
-  set_wait, status, waits,
+  FakeSpeaker, counts, drawn_angle, firing_readings, open_phone, open_window, pleasure_readings,
+  readings, ring_for, ring_to_the_end, saved, score, set_bell, set_plan, set_solution, set_wait,
+  status, waits,
 }
 import ./rules/bells { Bell }
 import ./rules/helpers { solution }
@@ -12,25 +13,11 @@ import ./sound/speaker { Speaker }
 
 with test_tabs, Speaker = FakeSpeaker {}
 
-const firing_readings = "80° 68 cm 40° 50 cm 70° 78 cm"
-
-fn open_firing() -> BrowserTab {
-  tab = open_tab("/")
-  tab.click("11. Firing the bells")
-  set_plan(tab, solution(:firing))
-  tab
-}
-
-fn ring_for(tab: BrowserTab, time: Duration) {
-  tab.set_frame_rate(10)
-  tab.click("Release the bells")
-  wait(time)
-}
-
 fn notebook(tab: BrowserTab) -> List<List<Text>> { Bell.all.map(bell => counts(tab, bell.title)) }
 
 test "Finish gives the verdict at once, and what it earns is saved" {
-  tab = open_firing()
+  tab = open_tab("/")
+  set_solution(tab, :firing)
   ring_for(tab, 6s)
   tab.click("Finish")
   expect status(tab) == "Just what was asked for!" and score(tab) == "1 of 12 done"
@@ -42,7 +29,8 @@ test "Finish gives the verdict at once, and what it earns is saved" {
 }
 
 test "F explains a miss, and leaves Hurry and the sliders alone" {
-  tab = open_firing()
+  tab = open_tab("/")
+  set_solution(tab, :firing)
   set_wait(tab, "Middle", 28)
   tab.click("Hurry")
   ring_for(tab, 8s / 3)
@@ -55,7 +43,8 @@ test "F explains a miss, and leaves Hurry and the sliders alone" {
 }
 
 test "Finish can't undo a catch" {
-  tab = open_firing()
+  tab = open_tab("/")
+  set_solution(tab, :firing)
   ring_for(tab, 6s)
   tab.click("Catch the bells")
   before = (tab.screen(), saved(tab))
@@ -66,7 +55,8 @@ test "Finish can't undo a catch" {
 }
 
 test "nor can it judge a peal that a slider or another request ended, or one that's over" {
-  tab = open_firing()
+  tab = open_tab("/")
+  set_solution(tab, :firing)
   ring_for(tab, 6s)
   match each("slider", "request", "over") {
     "slider" => for tenths in [28, 27] { set_wait(tab, "Middle", tenths) }
@@ -140,11 +130,10 @@ test "finishing before the first stroke doesn't pass for silence" {
 
 // These are before the first frame, during two bells' waits, between the volleys and after them.
 test "whenever it's finished, a peal leaves the page and the save as ringing it out does" {
-  (finished, rung) = (open_firing(), open_tab("/", browser: "other"))
+  (finished, rung) = (open_tab("/"), open_tab("/", browser: "other"))
+  for tab in [finished, rung] { set_solution(tab, :firing) }
   ring_for(finished, each(0s, 1s, 4500ms, 12s))
   finished.click("Finish")
-  rung.click("11. Firing the bells")
-  set_plan(rung, solution(:firing))
   ring_to_the_end(rung)
   for tab in [finished, rung] { tab.click("List the strokes") }
   expect finished.texts(css("main")) == rung.texts(css("main")) and saved(finished) == saved(rung)
@@ -164,11 +153,12 @@ test "finishing a link's bells doesn't save them" {
   tab.click("Finish")
   expect status(tab) == "That was 10 strokes." and waits(tab) == ["0 s", "0 s", "1.5 s"]
   tab.click("Back to my own bells")
-  expect readings(tab) == "150° 40 cm 120° 90 cm 90° 120 cm"
+  expect readings(tab) == pleasure_readings
 }
 
 test "Finish ends only its own tab's peal, and keeps a setting that another tab changed" {
-  (tab, other) = (open_firing(), open_tab("/"))
+  (tab, other) = (open_tab("/"), open_tab("/"))
+  set_solution(tab, :firing)
   for it in [tab, other] { ring_for(it, 1s) }
   third = open_tab("/")
   third.click("11. Firing the bells")
@@ -196,11 +186,8 @@ test "the keys still work once Finish has had the focus, and been disabled" {
 }
 
 test "on a phone, the release button, Finish and Hurry are in view, in one row" {
-  tab = open_blank_tab()
-  tab.add_touch_screen()
-  tab.visit("/")
   width = each(340, 375, 390)
-  tab.resize(width, 844)
+  tab = open_phone(width: width)
   [release, finish, hurry] = [".release", ".finish", ".hurry"].map(it => tab.bounding_box(css(it)))
     else panic("there are three")
   expect finish.width >= 44.0 and finish.height >= 44.0
@@ -215,8 +202,7 @@ test "on a phone, the release button, Finish and Hurry are in view, in one row" 
 }
 
 test "Finish stays in one place, however long the sentence beside it is" {
-  tab = open_tab("/")
-  tab.resize(each(340, 390, 690, 1440), 1400)
+  tab = open_window(each(340, 390, 690, 1440), 1400)
   place = tab.bounding_box("Finish")
   for ending in ["Finish", "Catch the bells"] {
     ring_for(tab, 200ms)

@@ -1,8 +1,21 @@
 // What the page tests share.
-import test_tabs { BrowserTab, css, open_blank_tab, role, wait }
-import ./rules/bells { Bell, Plan }
+import test_tabs { BrowserTab, css, open_blank_tab, open_tab, role, wait }
+import ./letters { letter }
+import ./rules/bells { Bell, Plan, Setting }
+import ./rules/helpers { solution }
+import ./rules/requests { Request }
 import ./rules/strokes { Loudness }
 import ./sound/speaker { Speaker }
+
+const save_key = "one-pull-per-bell"
+
+// A new game opens at the first request, with these bells.
+pub const new_game_plan = Plan(Setting(70, 2), Setting(110, 4), Setting(50, 12))
+pub const new_game_readings = "70° 40 cm 110° 60 cm 50° 120 cm"
+
+// The bells that the last tab starts with, and the solution to "Firing the bells".
+pub const pleasure_readings = "150° 40 cm 120° 90 cm 90° 120 cm"
+pub const firing_readings = "80° 68 cm 40° 50 cm 70° 78 cm"
 
 // Notes when each stroke would have come out of the speaker.
 pub data FakeSpeaker { moments: List<F64> = [] }
@@ -15,6 +28,29 @@ pub FakeSpeaker is Speaker {
   }
 
   fn set_muted(self, _is_muted: Bool) {}
+}
+
+pub fn open_window(width: Int, height: Int) -> BrowserTab {
+  tab = open_tab("/")
+  tab.resize(width, height)
+  tab.set_frame_rate(5)
+  tab
+}
+
+pub fn open_phone(width: Int = 390, height: Int = 844) -> BrowserTab {
+  tab = open_blank_tab()
+  tab.add_touch_screen()
+  tab.visit("/")
+  tab.resize(width, height)
+  tab.set_frame_rate(10)
+  tab
+}
+
+pub fn open_with_save(text: Str) -> BrowserTab {
+  tab = open_blank_tab()
+  tab.store(:local, save_key, text)
+  tab.visit("/")
+  tab
 }
 
 // The number between two pieces of an attribute's text.
@@ -41,17 +77,33 @@ pub fn waits(tab: BrowserTab) -> List<Text> { tab.texts(css(".wait b")) }
 
 pub fn set_wait(tab: BrowserTab, bell: Str, tenths: Int) { tab.type("{bell} wait", "{tenths}") }
 
-pub fn ring_to_the_end(tab: BrowserTab) {
-  tab.set_frame_rate(5)
-  tab.click("Release the bells")
-  wait(28s)
-}
-
 pub fn set_plan(tab: BrowserTab, plan: Plan) {
   for bell in Bell.all {
     set_bell(tab, bell.title, plan.of(bell).height, plan.of(bell).notch)
     if tab.is_enabled("{bell.title} wait") { set_wait(tab, bell.title, plan.wait(bell)) }
   }
+}
+
+pub fn open_letter(tab: BrowserTab, request: Request) {
+  tab.click("{Int(request) + 1}. {letter(request).title}")
+}
+
+// Opens a request's letter, and sets bells that will meet it.
+pub fn set_solution(tab: BrowserTab, request: Request) {
+  open_letter(tab, request)
+  set_plan(tab, solution(request))
+}
+
+pub fn ring_for(tab: BrowserTab, time: Duration) {
+  tab.set_frame_rate(10)
+  tab.click("Release the bells")
+  wait(time)
+}
+
+pub fn ring_to_the_end(tab: BrowserTab) {
+  tab.set_frame_rate(5)
+  tab.click("Release the bells")
+  wait(28s)
 }
 
 pub fn status(tab: BrowserTab) -> Text { tab.texts(css(".release-bar [role=status]")).join("") }
@@ -64,15 +116,6 @@ pub fn counts(tab: BrowserTab, bell: Str) -> List<Text> {
   tab.texts(css(".count"))
 }
 
-pub fn open_phone() -> BrowserTab {
-  tab = open_blank_tab()
-  tab.add_touch_screen()
-  tab.visit("/")
-  tab.resize(390, 844)
-  tab.set_frame_rate(10)
-  tab
-}
-
 // How many pixels down the page has been scrolled.
 pub fn scrolled(tab: BrowserTab) -> F64 { 0.0 - tab.bounding_box(css("main")).y }
 
@@ -82,4 +125,4 @@ pub fn scroll_to(tab: BrowserTab, target: Str, top: F64) {
   tab.scroll_by(target, 0.0, tab.bounding_box(target).y - top)
 }
 
-pub fn saved(tab: BrowserTab) -> Text? { tab.stored(:local, "one-pull-per-bell") }
+pub fn saved(tab: BrowserTab) -> Text? { tab.stored(:local, save_key) }

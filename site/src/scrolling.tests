@@ -1,10 +1,10 @@
 // A gesture scrolls the page or sets a bell, and never both.
-import test_tabs { BrowserTab, css, open_tab, role, wait }
+import test_tabs { BrowserTab, css, role, wait }
 import ./page_helpers {
-  FakeSpeaker, open_phone, readings, saved, scroll_to, scrolled, set_plan, status, waits,
+  FakeSpeaker, firing_readings, new_game_plan, new_game_readings, open_phone, open_window, readings,
+  saved, scroll_to, scrolled, set_plan, set_solution, status, waits,
 }
-import ./rules/bells { Bell, Plan, Setting }
-import ./rules/helpers { solution }
+import ./rules/bells { Bell }
 import ./sound/speaker { Speaker }
 import ./views/grips { Point, grip_at }
 
@@ -16,16 +16,8 @@ const sliders: List<Text> =
 // Where each slider's knob is.
 fn knobs(tab: BrowserTab) -> Text { sliders.map(name => tab.value(name)).join(" ") }
 
-fn open_firing() -> BrowserTab {
-  tab = open_phone()
-  tab.click("11. Firing the bells")
-  set_plan(tab, solution(:firing))
-  tab
-}
-
 fn expect_firing_bells(tab: BrowserTab) {
-  expect readings(tab) == "80° 68 cm 40° 50 cm 70° 78 cm"
-    and waits(tab) == ["0 s", "2.7 s", "2.3 s"]
+  expect readings(tab) == firing_readings and waits(tab) == ["0 s", "2.7 s", "2.3 s"]
   expect knobs(tab) == "80 9 0 40 2 27 70 5 23"
 }
 
@@ -38,7 +30,8 @@ fn swipe_from_middle(tab: BrowserTab, slider: Str, down: F64) {
 
 test "a swipe up from any slider scrolls, and leaves a solution as it was" {
   set_time_limit(120s)
-  tab = open_firing()
+  tab = open_phone()
+  set_solution(tab, :firing)
   tab.click("Release the bells")
   tab.click("Finish")
   for slider in sliders {
@@ -55,7 +48,8 @@ test "a swipe up from any slider scrolls, and leaves a solution as it was" {
 }
 
 test "a swipe down from a slider scrolls, and the peal rings on" {
-  tab = open_firing()
+  tab = open_phone()
+  set_solution(tab, :firing)
   scroll_to(tab, "Middle height", 600.0)
   tab.tap("Release the bells")
   wait(1s)
@@ -129,16 +123,14 @@ fn swipe_picture(tab: BrowserTab, x: F64, y: F64, down: F64) {
 }
 
 test "a swipe from the belfry's wall scrolls, with the phone either way up" {
-  tab = open_phone()
-
   // Sideways, the picture fills the screen, so there's only room to swipe up from lower on the
   // wall.
   (width, height, y) = each((390, 844, 20.0), (844, 390, 200.0))
-  tab.resize(width, height)
+  tab = open_phone(width: width, height: height)
   scroll_to(tab, belfry(), F64(height - 340))
   before = scrolled(tab)
   swipe_picture(tab, 20.0, y, -200.0)
-  expect scrolled(tab) > before + 150.0 and readings(tab) == "70° 40 cm 110° 60 cm 50° 120 cm"
+  expect scrolled(tab) > before + 150.0 and readings(tab) == new_game_readings
 }
 
 test "a finger pulls a rope without scrolling" {
@@ -157,7 +149,7 @@ test "during a peal, a swipe from a rope scrolls, and the peal rings on" {
   expect scrolled(tab) > 150.0 and status(tab) == "Listen…"
   wait(20s)
   expect status(tab) == "That was 15 strokes, which is 8 too many."
-  expect readings(tab) == "70° 40 cm 110° 60 cm 50° 120 cm"
+  expect readings(tab) == new_game_readings
 }
 
 // All that a scroll has to leave alone.
@@ -204,7 +196,6 @@ test "wherever a swipe begins and whichever way it goes, if it scrolls then it d
 test "a swipe from anywhere in the picture scrolls, unless there's something there to hold" {
   set_time_limit(120s)
   (tab, is_ringing) = (open_phone(), each(false, true))
-  plan = Plan(Setting(70, 2), Setting(110, 4), Setting(50, 12))
   rope_body_and_ball = [(96.0, 270.0), (846.0, 209.0), (901.0, 255.0)]
   anywhere = List.filled_by(12, _ => (between(10.0, 950.0), between(10.0, 374.0)))
   for (x, y) in anywhere + rope_body_and_ball {
@@ -212,11 +203,11 @@ test "a swipe from anywhere in the picture scrolls, unless there's something the
     scroll_to(tab, belfry(), 250.0)
     (top, before) = (scrolled(tab), standing(tab))
     swipe_picture(tab, x, y, if Random.below(2) == 0 { -60.0 } else { 60.0 })
-    if is_ringing or grip_at(plan, Point { x, y }) is none {
+    if is_ringing or grip_at(new_game_plan, Point { x, y }) is none {
       expect scrolled(tab) != top and standing(tab) == before
     } else {
       expect scrolled(tab) == top
-      set_plan(tab, plan)
+      set_plan(tab, new_game_plan)
     }
   }
 }
@@ -250,8 +241,7 @@ test "a finger that lands while another is scrolling sets nothing" {
 }
 
 test "turning the wheel while the mouse holds a rope, a bell or a ball doesn't drag it" {
-  tab = open_tab("/")
-  tab.resize(1280, 600)
+  tab = open_window(1280, 600)
   (x, y) = each((96.0, 270.0), (846.0, 209.0), (901.0, 255.0))
   tab.point_at(belfry(), x, y)
   tab.pointer_down()
@@ -260,5 +250,5 @@ test "turning the wheel while the mouse holds a rope, a bell or a ball doesn't d
   // The pointer is where it was in the window, give or take a tremble.
   tab.point_at(belfry(), x + 1.0, y + 40.0 * 960.0 / tab.bounding_box(belfry()).width)
   tab.pointer_up()
-  expect scrolled(tab) == 40.0 and readings(tab) == "70° 40 cm 110° 60 cm 50° 120 cm"
+  expect scrolled(tab) == 40.0 and readings(tab) == new_game_readings
 }

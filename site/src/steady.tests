@@ -1,19 +1,12 @@
 // The release button and Finish keep their place in the window, whatever a peal does.
-import test_tabs { BoundingBox, BrowserTab, css, open_tab, role, wait }
-import ./page_helpers { FakeSpeaker, open_phone, scroll_to, set_plan, status }
+import test_tabs { BoundingBox, BrowserTab, css, role, wait }
+import ./page_helpers { FakeSpeaker, open_phone, open_window, scroll_to, set_plan, status }
 import ./rules/helpers { solution }
 import ./sound/speaker { Speaker }
 
 with test_tabs, Speaker = FakeSpeaker {}
 
 fn places(tab: BrowserTab) -> List<BoundingBox> { tab.bounding_boxes(css(".release, .finish")) }
-
-fn open_window(width: Int, height: Int) -> BrowserTab {
-  tab = open_tab("/")
-  tab.resize(width, height)
-  tab.set_frame_rate(5)
-  tab
-}
 
 fn scroll_to_the_bottom(tab: BrowserTab) { tab.scroll_by(css(".timeline"), 0.0, 5000.0) }
 

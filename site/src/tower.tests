@@ -1,13 +1,7 @@
 import test_tabs { open_tab, wait }
-import ./page_helpers { FakeSpeaker, ring_to_the_end, set_plan }
+import ./page_helpers { FakeSpeaker, new_game_plan, ring_to_the_end, set_plan }
 
 with test_tabs, Speaker = FakeSpeaker {}
-
-const opening = Plan {
-  treble: Setting { height: 70, notch: 2 },
-  middle: Setting { height: 110, notch: 4 },
-  tenor: Setting { height: 50, notch: 12 },
-}
 
 test "each stroke is played once, at its loudness" {
   tab = open_tab("/")
@@ -18,7 +12,7 @@ test "each stroke is played once, at its loudness" {
   wait(20s)
   played = Speaker.strike.calls.map(call => (call.args.bell, call.args.loudness))
   expect played.size == 15
-  expect played == Peal(opening).strokes.map(stroke => (stroke.bell, stroke.loudness))
+  expect played == Peal(new_game_plan).strokes.map(stroke => (stroke.bell, stroke.loudness))
 }
 
 // Between them, these plans put each height and clapper slider in each of its positions.
@@ -39,7 +33,7 @@ test "the rhythm isn't rounded to frames, even in a hurry" {
   if speed == 3.0 { tab.click("Hurry") }
   tab.click("Release the bells")
   wait(20s)
-  (strokes, moments) = (Peal(opening).strokes, Speaker.moments)
+  (strokes, moments) = (Peal(new_game_plan).strokes, Speaker.moments)
   for i, stroke in strokes {
     expect (moments[i] - moments[0]).is_near(F64(stroke.at - strokes[0].at) / speed, 2.0)
   }
@@ -91,7 +85,7 @@ test "whenever the tab is hidden, the peal goes on from where it was" {
 
   // Each later stroke is put off by the pause, and by no more than the speaker's lag and the three
   // frames round the release and the pause.
-  (strokes, moments) = (Peal(opening).strokes, Speaker.moments)
+  (strokes, moments) = (Peal(new_game_plan).strokes, Speaker.moments)
   expect moments.size > heard_before
   for i in heard_before..moments.size {
     expect 5000.0 <= moments[i] - released - F64(strokes[i].at) / speed <= 5140.0

@@ -1,7 +1,7 @@
 import test_tabs { BrowserTab, css, open_tab, role, wait }
+import ../page_helpers { drawn_angle, new_game_readings, number_in, open_window, readings, waits }
 import ../rules/bells { Setting }
 import ../rules/motion { swing }
-import ../page_helpers { drawn_angle, number_in, readings, waits }
 
 with test_tabs
 
@@ -56,8 +56,7 @@ fn drag(tab: BrowserTab, from: (F64, F64), to: (F64, F64)) {
 }
 
 test "pulling a rope raises its bell, at any size of window" {
-  tab = open_tab("/")
-  tab.resize(each(1280, 500), 800)
+  tab = open_window(each(1280, 500), 800)
   drag(tab, (96.0, 270.0), (110.0, 298.0))
   expect readings(tab) == "110° 40 cm 110° 60 cm 50° 120 cm"
   drag(tab, (400.0, 300.0), (400.0, 10.0))
@@ -89,7 +88,7 @@ test "dragging the sky, or a bell that's swinging, changes nothing" {
   drag(tab, (480.0, 40.0), (600.0, 300.0))
   tab.click("Release the bells")
   drag(tab, (96.0, 270.0), (96.0, 330.0))
-  expect readings(tab) == "70° 40 cm 110° 60 cm 50° 120 cm" and tab.is_visible("Catch the bells")
+  expect readings(tab) == new_game_readings and tab.is_visible("Catch the bells")
 }
 
 test "two fingers pull two ropes, and an interrupted pull stays where it was" {
@@ -109,7 +108,7 @@ test "a release takes the rope out of the hand that holds it" {
   tab.pointer_down()
   tab.press_in("Release the bells", "enter")
   tab.point_at(belfry, 96.0, 330.0)
-  expect readings(tab) == "70° 40 cm 110° 60 cm 50° 120 cm" and tab.is_visible("Catch the bells")
+  expect readings(tab) == new_game_readings and tab.is_visible("Catch the bells")
 }
 
 test "a change of request does too" {

@@ -1,12 +1,15 @@
-import test_tabs { css, open_blank_tab, open_tab, wait }
-import ../page_helpers { FakeSpeaker, readings, ring_to_the_end, set_bell, set_wait, status, waits }
+import test_tabs { css, open_tab, wait }
+import ../page_helpers {
+  FakeSpeaker, new_game_readings, open_phone, open_with_save, readings, ring_to_the_end, set_bell,
+  set_wait, status, waits,
+}
 import ../sound/speaker { Speaker }
 
 with test_tabs, Speaker = FakeSpeaker {}
 
 test "the sliders set their own bell, and the next peal follows them" {
   tab = open_tab("/")
-  expect readings(tab) == "70° 40 cm 110° 60 cm 50° 120 cm"
+  expect readings(tab) == new_game_readings
   set_bell(tab, "Treble", 170, 1)
   set_bell(tab, "Middle", 90, 6)
   expect readings(tab) == "170° 36 cm 90° 70 cm 50° 120 cm"
@@ -112,7 +115,7 @@ test "each bell has its own wait, which is saved with its request's bells" {
   expect waits(tab) == ["0 s", "0 s", "0 s"]
   tab.reload()
   expect waits(tab) == ["0.1 s", "1.5 s", "6 s"]
-  expect readings(tab) == "70° 40 cm 110° 60 cm 50° 120 cm"
+  expect readings(tab) == new_game_readings
 }
 
 test "the buttons beside a wait reach every tenth, and stop at the ends" {
@@ -129,11 +132,8 @@ test "the buttons beside a wait reach every tenth, and stop at the ends" {
 }
 
 test "on a phone, either way up, those buttons are large enough for a finger" {
-  tab = open_blank_tab()
-  tab.add_touch_screen()
-  tab.visit("/")
   (width, height) = each((340, 700), (844, 390))
-  tab.resize(width, height)
+  tab = open_phone(width: width, height: height)
   for name in ["Tenor 0.1 s sooner", "Tenor 0.1 s later"] {
     expect tab.bounding_box(name).width >= 44.0 and tab.bounding_box(name).height >= 44.0
   }
@@ -153,13 +153,11 @@ test "changing a wait catches the bells" {
 }
 
 test "the ghost's bells can't be made to wait, even by a save" {
-  tab = open_blank_tab()
   saved = """
     \{"plans":\{"ghost":\{"treble":\{"height":0,"notch":1},"middle":\{"height":0,"notch":1},
     "tenor":\{"height":50,"notch":12},"waits":[0,0,60]}}}
     """
-  tab.store(:local, "one-pull-per-bell", saved)
-  tab.visit("/")
+  tab = open_with_save(saved)
   expect tab.is_enabled("Tenor wait") and tab.is_enabled("Tenor 0.1 s later")
   tab.click("8. The ghost in the tower")
   expect readings(tab) == "0° 36 cm 0° 45 cm 50° 120 cm" and waits(tab) == ["0 s", "0 s", "0 s"]

@@ -1,4 +1,4 @@
-import test_tabs { BrowserTab, css, open_tab, role, wait }
+import test_tabs { css, open_tab, wait }
 import ../page_helpers { FakeSpeaker, counts, readings, ring_to_the_end, set_bell, set_wait, waits }
 import ../sound/speaker { Speaker }
 

@@ -1,6 +1,7 @@
-import test_tabs { BrowserTab, css, open_blank_tab, open_tab, wait }
+import test_tabs { css, open_tab, wait }
 import ../page_helpers {
-  FakeSpeaker, readings, ring_to_the_end, score, set_bell, set_plan, set_wait, status, waits,
+  FakeSpeaker, open_window, open_with_save, readings, ring_to_the_end, score, set_bell, set_plan,
+  set_solution, set_wait, status, waits,
 }
 import ../rules/helpers { solution }
 import ../sound/speaker { Speaker }
@@ -117,9 +118,8 @@ test "a reload opens the next request, and the last one's solution is still set"
 
 test "two tabs that ring at once each keep what they earn" {
   (first, second) = (open_tab("/"), open_tab("/"))
-  second.click("2. Knock, knock")
-  set_plan(first, solution(:seven))
-  set_plan(second, solution(:knocks))
+  set_solution(first, :seven)
+  set_solution(second, :knocks)
   first.set_frame_rate(5)
   first.click("Release the bells")
   ring_to_the_end(second)
@@ -127,9 +127,7 @@ test "two tabs that ring at once each keep what they earn" {
 }
 
 test "the game can be played with damaged or full storage" {
-  tab = open_blank_tab()
-  tab.store(:local, "one-pull-per-bell", `{"met":["seven"],"plans":{"knocks":7}}`)
-  tab.visit("/")
+  tab = open_with_save(`{"met":["seven"],"plans":{"knocks":7}}`)
   tab.set_storage_full(each(false, true))
   set_plan(tab, solution(:seven))
   ring_to_the_end(tab)
@@ -138,8 +136,7 @@ test "the game can be played with damaged or full storage" {
 
 test "each request lights its own house" {
   tab = open_tab("/")
-  tab.click("9. Wedding rounds")
-  set_plan(tab, solution(:wedding))
+  set_solution(tab, :wedding)
   ring_to_the_end(tab)
   expect tab.attribute(css(".house.lit"), "transform") == "translate(868 348)"
 }
@@ -163,9 +160,8 @@ test "a tenth of a second on one wait loses each of the last three requests" {
     ),
   )
   tab = open_tab("/")
-  tab.click("{Int(request) + 1}. {letter(request).title}")
   tab.click("Hurry")
-  set_plan(tab, solution(request))
+  set_solution(tab, request)
   set_wait(tab, bell, tenths)
   ring_to_the_end(tab)
   expect status(tab) == miss and score(tab) == "0 of 12 done"
@@ -180,8 +176,7 @@ test "a tenth of a second on one wait loses each of the last three requests" {
 test "all six strokes of a firing sound, and a volley may take exactly 0.1 s" {
   (middle, tenor) = each((27, 23), (28, 24))
   tab = open_tab("/")
-  tab.click("11. Firing the bells")
-  set_plan(tab, solution(:firing))
+  set_solution(tab, :firing)
   set_wait(tab, "Middle", middle)
   set_wait(tab, "Tenor", tenor)
   ring_to_the_end(tab)
@@ -189,14 +184,12 @@ test "all six strokes of a firing sound, and a volley may take exactly 0.1 s" {
 }
 
 test "a save from when there were nine requests goes on at the tenth, and loses nothing" {
-  tab = open_blank_tab()
   saved = """
     \{"met":["seven","knocks","steady","hush","duet","noon","gentle","ghost","wedding"],
     "plans":\{"seven":\{"treble":\{"height":0,"notch":1},"middle":\{"height":0,"notch":1},
     "tenor":\{"height":50,"notch":12}}},"notebook":\{"counts":\{"tenor 50 12":7}}}
     """
-  tab.store(:local, "one-pull-per-bell", saved)
-  tab.visit("/")
+  tab = open_with_save(saved)
   expect tab.texts(css(".letter h3")) == ["The Angelus"] and score(tab) == "9 of 12 done"
   tab.click("1. Seven o'clock (done)")
   expect tab.is_visible("Next request") and tab.count(css(".finale")) == 0
@@ -205,8 +198,7 @@ test "a save from when there were nine requests goes on at the tenth, and loses 
 }
 
 test "no seal overlaps the next, on any screen" {
-  tab = open_tab("/")
-  tab.resize(each(340, 520, 1100), 800)
+  tab = open_window(each(340, 520, 1100), 800)
   (left, right) =
     (tab.bounding_box(css(".seal", text: "6")), tab.bounding_box(css(".seal", text: "7")))
   expect right.x - left.x >= left.width + 4.0

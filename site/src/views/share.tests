@@ -1,5 +1,8 @@
 import test_tabs { css, open_tab, role }
-import ../page_helpers { FakeSpeaker, readings, ring_to_the_end, set_bell, status, waits }
+import ../page_helpers {
+  FakeSpeaker, new_game_readings, pleasure_readings, readings, ring_to_the_end, set_bell, status,
+  waits,
+}
 import ../sound/speaker { Speaker }
 
 with test_tabs, Speaker = FakeSpeaker {}
@@ -16,13 +19,13 @@ test "a copied link sets a friend's bells the same, and leaves their requests al
   expect readings(friend) == "170° 84 cm 110° 60 cm 50° 120 cm"
   expect friend.address() == "/"
   friend.click("1. Seven o'clock")
-  expect readings(friend) == "70° 40 cm 110° 60 cm 50° 120 cm"
+  expect readings(friend) == new_game_readings
 }
 
 test "a link is copied as it came, with or without waits" {
   (bells, middle) = each(("70.2-110.4.15-50.12", "1.5 s"), ("70.2-110.4-50.12", "0 s"))
   tab = open_tab("/?bells={bells}")
-  expect readings(tab) == "70° 40 cm 110° 60 cm 50° 120 cm" and waits(tab) == ["0 s", middle, "0 s"]
+  expect readings(tab) == new_game_readings and waits(tab) == ["0 s", middle, "0 s"]
   tab.click("Copy link")
   expect tab.copied()?.ends_with("/?bells={bells}") == true
 }
@@ -56,13 +59,12 @@ test "a link's bells are the ones that ring, until the player goes back to their
 
   tab.click("Release the bells")
   tab.click("Back to my own bells")
-  expect readings(tab) == "150° 40 cm 120° 90 cm 90° 120 cm"
+  expect readings(tab) == pleasure_readings
   expect tab.is_visible("Release the bells") and not tab.is_visible("Back to my own bells")
 }
 
 test "a link's bells can be changed, and replace the player's own only when they ask" {
-  (is_kept, afterward) =
-    each((true, "10° 36 cm 0° 45 cm 50° 120 cm"), (false, "150° 40 cm 120° 90 cm 90° 120 cm"))
+  (is_kept, afterward) = each((true, "10° 36 cm 0° 45 cm 50° 120 cm"), (false, pleasure_readings))
   tab = open_tab("/?bells=0.1-0.1-50.12")
   tab.type("Treble height", "10")
   if is_kept { tab.click("Save them in place of mine") }

@@ -1,6 +1,6 @@
 import test_tabs { BrowserTab, css, open_tab, role, wait }
 import ../page_helpers {
-  FakeSpeaker, number_in, ring_to_the_end, set_bell, set_wait, status, waits,
+  FakeSpeaker, number_in, open_window, ring_to_the_end, set_bell, set_wait, status, waits,
 }
 import ../sound/speaker { Speaker }
 
@@ -209,8 +209,7 @@ test "every mark is in view, whether or not there's a peal on the timeline" {
 }
 
 test "a lane says that it's unheard in that lane" {
-  tab = open_tab("/")
-  tab.resize(each(340, 1280), 800)
+  tab = open_window(each(340, 1280), 800)
   lanes = tab.bounding_box(role(:img, "A timeline of 0 strokes"))
   for i, bell in Bell.all {
     words = tab.bounding_box(css(".unheard.bell-{bell.name}"))
