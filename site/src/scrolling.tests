@@ -21,10 +21,24 @@ fn expect_firing_bells(tab: BrowserTab) {
   expect knobs(tab) == "80 9 0 40 2 27 70 5 23"
 }
 
+// On a busy machine, Chromium's scroll may fall short by several of a finger's moves, for good. One
+// `finger_move` makes just eight, however far it goes, so a swipe goes this many pixels at a time.
+const stage_length = 20.0
+
+// Slides a finger straight down from where it is in the window, or up if `down` is negative.
+fn slide(tab: BrowserTab, x: F64, y: F64, down: F64) {
+  var gone = 0.0
+  while gone < down.abs() {
+    gone = min(gone + stage_length, down.abs())
+    page = tab.bounding_box(css("main"))
+    tab.finger_move(css("main"), x - page.x, y + down.sign() * gone - page.y)
+  }
+}
+
 fn swipe_from_middle(tab: BrowserTab, slider: Str, down: F64) {
   box = tab.bounding_box(slider)
   tab.finger_down(slider, box.width / 2.0, box.height / 2.0)
-  tab.finger_move(slider, box.width / 2.0, box.height / 2.0 + down)
+  slide(tab, box.x + box.width / 2.0, box.y + box.height / 2.0, down)
   tab.finger_up()
 }
 
@@ -114,11 +128,16 @@ test "an interrupted touch sets nothing, and the keyboard and the mouse work aft
 
 fn belfry() -> Text { role(:img, "The belfry") }
 
-// The place is in the picture's coordinates, and the distance is in pixels.
-fn swipe_picture(tab: BrowserTab, x: F64, y: F64, down: F64) {
-  zoom = 960.0 / tab.bounding_box(belfry()).width
+// The place is in the picture's coordinates, and the distance is in pixels. The finger stays down.
+fn slide_on_picture(tab: BrowserTab, x: F64, y: F64, down: F64) {
+  box = tab.bounding_box(belfry())
+  zoom = box.width / 960.0
   tab.finger_down(belfry(), x, y)
-  tab.finger_move(belfry(), x, y + down * zoom)
+  slide(tab, box.x + x * zoom, box.y + y * zoom, down)
+}
+
+fn swipe_picture(tab: BrowserTab, x: F64, y: F64, down: F64) {
+  slide_on_picture(tab, x, y, down)
   tab.finger_up()
 }
 
@@ -226,8 +245,7 @@ test "while one finger holds a rope, neither it nor another scrolls, whichever l
 
 test "a finger that lands while another is scrolling sets nothing" {
   tab = open_phone()
-  tab.finger_down(belfry(), 20.0, 200.0)
-  tab.finger_move(belfry(), 20.0, -400.0)
+  slide_on_picture(tab, 20.0, 200.0, -230.0)
   before = standing(tab)
   if each(true, false) {
     tab.finger_down(belfry(), 703.0, 270.0, finger: 2)
