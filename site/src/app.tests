@@ -1,5 +1,6 @@
 import test_tabs { css, open_tab, role, wait }
 import ./page_helpers { open_window, status }
+import ./picture_helpers { belfry }
 
 with test_tabs
 
@@ -44,9 +45,8 @@ test "the page fits a phone, a tablet and a laptop" {
 
 test "on a laptop, the bells and their timeline show together" {
   tab = open_window(1440, 700)
-  (belfry, timeline) =
-    (tab.bounding_box(role(:img, "The belfry")), tab.bounding_box(css(".timeline")))
-  expect belfry.y >= 0.0 and timeline.y + timeline.height <= 700.0
+  (picture, timeline) = (tab.bounding_box(belfry), tab.bounding_box(css(".timeline")))
+  expect picture.y >= 0.0 and timeline.y + timeline.height <= 700.0
 }
 
 test "nothing breaks under random use" {

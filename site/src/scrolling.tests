@@ -1,8 +1,12 @@
 // A gesture scrolls the page or sets a bell, and never both.
-import test_tabs { BrowserTab, css, role, wait }
+import test_tabs { BrowserTab, css, wait }
 import ./page_helpers {
   FakeSpeaker, firing_readings, new_game_plan, new_game_readings, open_phone, open_window, readings,
   saved, scroll_to, scrolled, set_plan, set_solution, status, waits,
+}
+import ./picture_helpers {
+  Spot, Spot, Spot, belfry, high_wall, low_wall, move_finger, point_at, put_finger, take_hold_of,
+  tenor_ball, tenor_body, tenor_rope, treble_rope,
 }
 import ./rules/bells { Bell }
 import ./sound/speaker { Speaker }
@@ -126,37 +130,37 @@ test "an interrupted touch sets nothing, and the keyboard and the mouse work aft
   expect readings(tab) == "70° 40 cm 0° 60 cm 50° 120 cm"
 }
 
-fn belfry() -> Text { role(:img, "The belfry") }
+// The pixels that one of the picture's units takes up.
+fn zoom(tab: BrowserTab) -> F64 { tab.bounding_box(belfry).width / 960.0 }
 
-// The place is in the picture's coordinates, and the distance is in pixels. The finger stays down.
-fn slide_on_picture(tab: BrowserTab, x: F64, y: F64, down: F64) {
-  box = tab.bounding_box(belfry())
-  zoom = box.width / 960.0
-  tab.finger_down(belfry(), x, y)
-  slide(tab, box.x + x * zoom, box.y + y * zoom, down)
+// The distance is in pixels. The finger stays down.
+fn slide_on_picture(tab: BrowserTab, from: Spot, down: F64) {
+  box = tab.bounding_box(belfry)
+  put_finger(tab, from)
+  slide(tab, box.x + from.x * zoom(tab), box.y + from.y * zoom(tab), down)
 }
 
-fn swipe_picture(tab: BrowserTab, x: F64, y: F64, down: F64) {
-  slide_on_picture(tab, x, y, down)
+fn swipe_picture(tab: BrowserTab, from: Spot, down: F64) {
+  slide_on_picture(tab, from, down)
   tab.finger_up()
 }
 
 test "a swipe from the belfry's wall scrolls, with the phone either way up" {
   // Sideways, the picture fills the screen, so there's only room to swipe up from lower on the
   // wall.
-  (width, height, y) = each((390, 844, 20.0), (844, 390, 200.0))
+  (width, height, wall) = each((390, 844, high_wall), (844, 390, low_wall))
   tab = open_phone(width: width, height: height)
-  scroll_to(tab, belfry(), F64(height - 340))
+  scroll_to(tab, belfry, F64(height - 340))
   before = scrolled(tab)
-  swipe_picture(tab, 20.0, y, -200.0)
+  swipe_picture(tab, wall, -200.0)
   expect scrolled(tab) > before + 150.0 and readings(tab) == new_game_readings
 }
 
 test "a finger pulls a rope without scrolling" {
   tab = open_phone()
-  scroll_to(tab, belfry(), 200.0)
+  scroll_to(tab, belfry, 200.0)
   before = scrolled(tab)
-  swipe_picture(tab, 96.0, 270.0, 100.0)
+  swipe_picture(tab, treble_rope, 100.0)
   expect scrolled(tab) == before > 0.0 and readings(tab) == "170° 40 cm 110° 60 cm 50° 120 cm"
 }
 
@@ -164,7 +168,7 @@ test "during a peal, a swipe from a rope scrolls, and the peal rings on" {
   tab = open_phone()
   tab.tap("Release the bells")
   wait(1s)
-  swipe_picture(tab, 703.0, 270.0, -200.0)
+  swipe_picture(tab, tenor_rope, -200.0)
   expect scrolled(tab) > 150.0 and status(tab) == "Listen…"
   wait(20s)
   expect status(tab) == "That was 15 strokes, which is 8 too many."
@@ -215,14 +219,13 @@ test "wherever a swipe begins and whichever way it goes, if it scrolls then it d
 test "a swipe from anywhere in the picture scrolls, unless there's something there to hold" {
   set_time_limit(120s)
   (tab, is_ringing) = (open_phone(), each(false, true))
-  rope_body_and_ball = [(96.0, 270.0), (846.0, 209.0), (901.0, 255.0)]
-  anywhere = List.filled_by(12, _ => (between(10.0, 950.0), between(10.0, 374.0)))
-  for (x, y) in anywhere + rope_body_and_ball {
+  anywhere = List.filled_by(12, _ => Spot(between(10.0, 950.0), between(10.0, 374.0)))
+  for spot in anywhere + [treble_rope, tenor_body, tenor_ball] {
     if is_ringing and status(tab) != "Listen…" { tab.press("r") }
-    scroll_to(tab, belfry(), 250.0)
+    scroll_to(tab, belfry, 250.0)
     (top, before) = (scrolled(tab), standing(tab))
-    swipe_picture(tab, x, y, if Random.below(2) == 0 { -60.0 } else { 60.0 })
-    if is_ringing or grip_at(new_game_plan, Point { x, y }) is none {
+    swipe_picture(tab, spot, if Random.below(2) == 0 { -60.0 } else { 60.0 })
+    if is_ringing or grip_at(new_game_plan, Point { x: spot.x, y: spot.y }) is none {
       expect scrolled(tab) != top and standing(tab) == before
     } else {
       expect scrolled(tab) == top
@@ -233,23 +236,23 @@ test "a swipe from anywhere in the picture scrolls, unless there's something the
 
 test "while one finger holds a rope, neither it nor another scrolls, whichever landed first" {
   tab = open_phone()
-  fingers = [(1, 96.0, 270.0), (2, 20.0, 20.0)]
-  for (finger, x, y) in each(fingers, [fingers[1], fingers[0]]) {
-    tab.finger_down(belfry(), x, y, finger: finger)
+  fingers = [(1, treble_rope), (2, high_wall)]
+  for (finger, spot) in each(fingers, [fingers[1], fingers[0]]) {
+    put_finger(tab, spot, finger: finger)
   }
 
-  tab.finger_move(belfry(), 20.0, -200.0, finger: 2)
-  tab.finger_move(belfry(), 96.0, 242.0, finger: 1)
+  move_finger(tab, high_wall.moved(down: -220.0), finger: 2)
+  move_finger(tab, treble_rope.moved(down: -28.0), finger: 1)
   expect scrolled(tab) == 0.0 and readings(tab) == "30° 40 cm 110° 60 cm 50° 120 cm"
 }
 
 test "a finger that lands while another is scrolling sets nothing" {
   tab = open_phone()
-  slide_on_picture(tab, 20.0, 200.0, -230.0)
+  slide_on_picture(tab, low_wall, -230.0)
   before = standing(tab)
   if each(true, false) {
-    tab.finger_down(belfry(), 703.0, 270.0, finger: 2)
-    tab.finger_move(belfry(), 703.0, 330.0, finger: 2)
+    put_finger(tab, tenor_rope, finger: 2)
+    move_finger(tab, tenor_rope.moved(down: 60.0), finger: 2)
   } else {
     tab.finger_down("Treble height", 2.0, 15.0, finger: 2)
   }
@@ -260,13 +263,12 @@ test "a finger that lands while another is scrolling sets nothing" {
 
 test "turning the wheel while the mouse holds a rope, a bell or a ball doesn't drag it" {
   tab = open_window(1280, 600)
-  (x, y) = each((96.0, 270.0), (846.0, 209.0), (901.0, 255.0))
-  tab.point_at(belfry(), x, y)
-  tab.pointer_down()
-  tab.scroll_by(belfry(), 0.0, 40.0)
+  held = each(treble_rope, tenor_body, tenor_ball)
+  take_hold_of(tab, held)
+  tab.scroll_by(belfry, 0.0, 40.0)
 
   // The pointer is where it was in the window, give or take a tremble.
-  tab.point_at(belfry(), x + 1.0, y + 40.0 * 960.0 / tab.bounding_box(belfry()).width)
+  point_at(tab, held.moved(right: 1.0, down: 40.0 / zoom(tab)))
   tab.pointer_up()
   expect scrolled(tab) == 40.0 and readings(tab) == new_game_readings
 }

@@ -1,5 +1,9 @@
-import test_tabs { BrowserTab, css, open_tab, role, wait }
+import test_tabs { css, open_tab, wait }
 import ../page_helpers { drawn_angle, new_game_readings, number_in, open_window, readings, waits }
+import ../picture_helpers {
+  Spot, Spot, Spot, drag, middle_rope, move_finger, point_at, put_finger, sky, take_hold_of,
+  tenor_ball, tenor_body, tenor_rope, treble_rope,
+}
 import ../rules/bells { Setting }
 import ../rules/motion { swing }
 
@@ -48,75 +52,67 @@ test "a waiting bell stays at its height, tied, while the others swing" {
   expect drawn_angle(tab, "tenor") < 160.0 and tab.count(css(".held")) == 0
 }
 
-fn drag(tab: BrowserTab, from: (F64, F64), to: (F64, F64)) {
-  tab.point_at(role(:img, "The belfry"), from.0, from.1)
-  tab.pointer_down()
-  tab.point_at(role(:img, "The belfry"), to.0, to.1)
-  tab.pointer_up()
-}
-
 test "pulling a rope raises its bell, at any size of window" {
   tab = open_window(each(1280, 500), 800)
-  drag(tab, (96.0, 270.0), (110.0, 298.0))
+  drag(tab, treble_rope, treble_rope.moved(right: 14.0, down: 28.0))
   expect readings(tab) == "110° 40 cm 110° 60 cm 50° 120 cm"
-  drag(tab, (400.0, 300.0), (400.0, 10.0))
+  drag(tab, middle_rope, middle_rope.moved(down: -290.0))
   expect readings(tab) == "110° 40 cm 0° 60 cm 50° 120 cm"
 }
 
 test "dragging a bell leaves its wait alone" {
   tab = open_tab("/?bells=70.2.25-110.4-50.12")
-  drag(tab, (96.0, 270.0), (110.0, 298.0))
+  drag(tab, treble_rope, treble_rope.moved(right: 14.0, down: 28.0))
   expect tab.value("Treble height") == "110" and waits(tab) == ["2.5 s", "0 s", "0 s"]
 }
 
 test "a bell can be turned by its body, as far as it will go" {
   tab = open_tab("/")
-  drag(tab, (846.0, 209.0), (846.0, 131.0))
+  raised_body = tenor_body.moved(down: -78.0)
+  drag(tab, tenor_body, raised_body)
   expect readings(tab) == "70° 40 cm 110° 60 cm 130° 120 cm"
-  drag(tab, (846.0, 131.0), (760.0, 60.0))
+  drag(tab, raised_body, Spot(760.0, 60.0))
   expect readings(tab) == "70° 40 cm 110° 60 cm 170° 120 cm"
 }
 
 test "a clapper is shortened by dragging its ball" {
   tab = open_tab("/")
-  drag(tab, (901.0, 255.0), (880.0, 237.0))
+  drag(tab, tenor_ball, tenor_ball.moved(right: -21.0, down: -18.0))
   expect readings(tab) == "70° 40 cm 110° 60 cm 50° 90 cm"
 }
 
 test "dragging the sky, or a bell that's swinging, changes nothing" {
   tab = open_tab("/")
-  drag(tab, (480.0, 40.0), (600.0, 300.0))
+  drag(tab, sky, Spot(600.0, 300.0))
   tab.click("Release the bells")
-  drag(tab, (96.0, 270.0), (96.0, 330.0))
+  drag(tab, treble_rope, treble_rope.moved(down: 60.0))
   expect readings(tab) == new_game_readings and tab.is_visible("Catch the bells")
 }
 
 test "two fingers pull two ropes, and an interrupted pull stays where it was" {
-  (tab, belfry) = (open_tab("/"), role(:img, "The belfry"))
-  tab.finger_down(belfry, 96.0, 270.0, finger: 1)
-  tab.finger_down(belfry, 703.0, 270.0, finger: 2)
-  tab.finger_move(belfry, 96.0, 284.0, finger: 1)
-  tab.finger_move(belfry, 703.0, 305.0, finger: 2)
+  tab = open_tab("/")
+  put_finger(tab, treble_rope, finger: 1)
+  put_finger(tab, tenor_rope, finger: 2)
+  move_finger(tab, treble_rope.moved(down: 14.0), finger: 1)
+  move_finger(tab, tenor_rope.moved(down: 35.0), finger: 2)
   tab.cancel_touch()
-  tab.point_at(belfry, 96.0, 350.0)
+  point_at(tab, treble_rope.moved(down: 80.0))
   expect readings(tab) == "90° 40 cm 110° 60 cm 100° 120 cm"
 }
 
 test "a release takes the rope out of the hand that holds it" {
-  (tab, belfry) = (open_tab("/"), role(:img, "The belfry"))
-  tab.point_at(belfry, 96.0, 270.0)
-  tab.pointer_down()
+  tab = open_tab("/")
+  take_hold_of(tab, treble_rope)
   tab.press_in("Release the bells", "enter")
-  tab.point_at(belfry, 96.0, 330.0)
+  point_at(tab, treble_rope.moved(down: 60.0))
   expect readings(tab) == new_game_readings and tab.is_visible("Catch the bells")
 }
 
 test "a change of request does too" {
-  (tab, belfry) = (open_tab("/"), role(:img, "The belfry"))
-  tab.point_at(belfry, 96.0, 270.0)
-  tab.pointer_down()
+  tab = open_tab("/")
+  take_hold_of(tab, treble_rope)
   tab.press_in("1. Seven o'clock", "right")
-  tab.point_at(belfry, 96.0, 330.0)
+  point_at(tab, treble_rope.moved(down: 60.0))
   expect readings(tab) == "110° 44 cm 0° 65 cm 0° 78 cm"
 }
 
@@ -124,9 +120,9 @@ test "the rope's grip follows the pointer, but can't take a bell below what's as
   tab = open_tab("/")
   tab.click("4. The baby's asleep")
   before = number_in(tab, ".bell-treble .sally", "style", "translate: 0px", "px")
-  drag(tab, (96.0, 270.0), (96.0, 298.0))
+  drag(tab, treble_rope, treble_rope.moved(down: 28.0))
   after = number_in(tab, ".bell-treble .sally", "style", "translate: 0px", "px")
   expect (after - before).is_near(28.0, 0.01)
-  drag(tab, (96.0, 298.0), (96.0, 180.0))
+  drag(tab, treble_rope.moved(down: 28.0), treble_rope.moved(down: -90.0))
   expect drawn_angle(tab, "treble") == 90.0
 }

@@ -1,8 +1,9 @@
-import test_tabs { css, open_tab, role }
+import test_tabs { css, open_tab }
 import ../page_helpers {
   FakeSpeaker, new_game_readings, pleasure_readings, readings, ring_to_the_end, set_bell, status,
   waits,
 }
+import ../picture_helpers { move_finger, put_finger, treble_rope }
 import ../sound/speaker { Speaker }
 
 with test_tabs, Speaker = FakeSpeaker {}
@@ -78,8 +79,8 @@ test "a link's bells can be changed, and replace the player's own only when they
 test "on a phone, the belfry stays under the finger that changes a link's bells" {
   tab = open_tab("/?bells=0.1-0.1-50.12")
   tab.resize(390, 800)
-  (belfry, height) = (role(:img, "The belfry"), tab.bounding_box(css(".post")).height)
-  tab.finger_down(belfry, 96.0, 270.0)
-  tab.finger_move(belfry, 96.0, 284.0)
+  height = tab.bounding_box(css(".post")).height
+  put_finger(tab, treble_rope)
+  move_finger(tab, treble_rope.moved(down: 14.0))
   expect tab.value("Treble height") == "20" and tab.bounding_box(css(".post")).height == height
 }
