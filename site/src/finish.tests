@@ -2,9 +2,9 @@
 import test_tabs { BrowserTab, css, open_tab, wait }
 import ./letters { letter }
 import ./page_helpers {
-  FakeSpeaker, counts, drawn_angle, firing_readings, open_phone, open_window, pleasure_readings,
-  readings, ring_for, ring_to_the_end, saved, score, set_bell, set_plan, set_solution, set_wait,
-  status, waits,
+  FakeSpeaker, counts, drawn_angle, firing_readings, open_for_pleasure, open_phone, open_window,
+  pleasure_readings, readings, ring_for, ring_to_the_end, saved, score, set_bell, set_plan,
+  set_solution, set_wait, status, waits,
 }
 import ./rules/bells { Bell }
 import ./rules/helpers { solution }
@@ -70,13 +70,7 @@ test "nor can it judge a peal that a slider or another request ended, or one tha
 }
 
 test "a double click on Finish counts a peal for pleasure, and the next one starts afresh" {
-  tab = open_tab("/")
-  tab.click("Ring for pleasure")
-  for (bell, height) in [("Treble", 60), ("Middle", 0), ("Tenor", 0)] {
-    set_bell(tab, bell, height, 1)
-  }
-
-  tab.click("List the strokes")
+  tab = open_for_pleasure((60, 1), (0, 1), (0, 1))
   before = tab.screen()
   tab.press("f")
   expect tab.is_disabled("Finish") and tab.screen() == before
@@ -130,13 +124,14 @@ test "finishing before the first stroke doesn't pass for silence" {
 
 // These are before the first frame, during two bells' waits, between the volleys and after them.
 test "whenever it's finished, a peal leaves the page and the save as ringing it out does" {
-  (finished, rung) = (open_tab("/"), open_tab("/", browser: "other"))
-  for tab in [finished, rung] { set_solution(tab, :firing) }
+  (finished, rung_out) = (open_tab("/"), open_tab("/", browser: "other"))
+  for tab in [finished, rung_out] { set_solution(tab, :firing) }
   ring_for(finished, each(0s, 1s, 4500ms, 12s))
   finished.click("Finish")
-  ring_to_the_end(rung)
-  for tab in [finished, rung] { tab.click("List the strokes") }
-  expect finished.texts(css("main")) == rung.texts(css("main")) and saved(finished) == saved(rung)
+  ring_to_the_end(rung_out)
+  for tab in [finished, rung_out] { tab.click("List the strokes") }
+  expect finished.texts(css("main")) == rung_out.texts(css("main"))
+    and saved(finished) == saved(rung_out)
 }
 
 test "a release just after Finish rings one peal, at its own pace" {

@@ -35,7 +35,12 @@ fn bell_named(word: Str) -> Bell {
 }
 
 // The bells speak in turn, round and round. The waits go round in the same way.
-fn rung(count: Int, bells: [Bell], waits: [Int] = [1000], loudness: Loudness = 50) -> List<Stroke> {
+fn cycle(
+  count: Int,
+  bells: [Bell],
+  waits: [Int] = [1000],
+  loudness: Loudness = 50,
+) -> List<Stroke> {
   var strokes = List<Stroke>(), at = 500
   for i in 0..count {
     strokes.push(Stroke { bell: bells[i % bells.size], at, loudness })
@@ -51,7 +56,7 @@ test "the sexton gets the count that he asks for" {
   wanted = number(blanks(:seven, "Exactly _ strokes in all, from any bells.")[0])
   for count in 0..30 {
     for bells in Bell.all.map(bell => [bell].list()) + [Bell.all] {
-      expect meets(:seven, rung(count, bells)) == (count == wanted)
+      expect meets(:seven, cycle(count, bells)) == (count == wanted)
     }
   }
 }
@@ -61,11 +66,11 @@ test "the baker gets the knocks that she asks for" {
   (least, within) = (number(said[0]), milliseconds(said[1]))
   for pairs in 0..10 {
     for bell in Bell.all {
-      expect meets(:knocks, rung(2 * pairs, [bell], waits: [within, 3000])) == (pairs >= least)
-      expect not meets(:knocks, rung(2 * pairs, [bell], waits: [within + 1, 3000]))
+      expect meets(:knocks, cycle(2 * pairs, [bell], waits: [within, 3000])) == (pairs >= least)
+      expect not meets(:knocks, cycle(2 * pairs, [bell], waits: [within + 1, 3000]))
     }
 
-    expect not meets(:knocks, rung(2 * pairs, [:treble, :tenor], waits: [within, 3000]))
+    expect not meets(:knocks, cycle(2 * pairs, [:treble, :tenor], waits: [within, 3000]))
   }
 }
 
@@ -77,15 +82,15 @@ test "the ferryman gets the bell and the beat that he asks for" {
   (least, wanted, leeway) = (number(said[0]), bell_named(said[1]), milliseconds(said[2]))
   for count in 0..30 {
     for bell in Bell.all {
-      expect meets(:steady, rung(count, [bell], waits: [900, 900 + leeway]))
+      expect meets(:steady, cycle(count, [bell], waits: [900, 900 + leeway]))
         == (count >= least and bell == wanted)
       if bell != wanted {
-        expect not meets(:steady, rung(count, [wanted, wanted, bell]))
+        expect not meets(:steady, cycle(count, [wanted, wanted, bell]))
       }
     }
 
     // Each wait is near its neighbors, but the first is too far from the third.
-    expect not meets(:steady, rung(count, [wanted], waits: [900, 1000, 901 + leeway, 1000]))
+    expect not meets(:steady, cycle(count, [wanted], waits: [900, 1000, 901 + leeway, 1000]))
   }
 }
 
@@ -94,7 +99,7 @@ test "the mother gets the silence and the height that she asks for" {
   lowest = Setting { height: number(said[0]), notch: 1 }
   expect meets(:hush, []) and Request.hush.allows(Plan(lowest, lowest, lowest))
   for bell in Bell.all {
-    expect not meets(:hush, rung(1, [bell], loudness: 1))
+    expect not meets(:hush, cycle(1, [bell], loudness: 1))
     var plan = Plan(lowest, lowest, lowest)
     plan.set(bell, Setting { ..lowest, height: lowest.height - height_step })
     expect not Request.hush.allows(plan)
@@ -118,12 +123,12 @@ test "Miss Pym gets the turns that she asks for" {
   (first, second) = (each(0..3), each(0..3))
   pair = [Bell.all[first], Bell.all[second]]
   for count in 0..30 {
-    expect meets(:duet, rung(count, pair, waits: [apart])) == (count >= least and first != second)
-    expect not meets(:duet, rung(count, pair, waits: [apart, apart - 1]))
-    expect not meets(:duet, rung(count, Bell.all))
+    expect meets(:duet, cycle(count, pair, waits: [apart])) == (count >= least and first != second)
+    expect not meets(:duet, cycle(count, pair, waits: [apart, apart - 1]))
+    expect not meets(:duet, cycle(count, Bell.all))
   }
 
-  expect not meets(:duet, rung(least + 1, rung(least, pair).map(it => it.bell) + [pair[1]]))
+  expect not meets(:duet, cycle(least + 1, cycle(least, pair).map(it => it.bell) + [pair[1]]))
 }
 
 test "the teacher gets the shares that she asks for" {
@@ -131,14 +136,14 @@ test "the teacher gets the shares that she asks for" {
   around = [share - 1, share, share + 1]
   counts = [around[each(0..3)], around[each(0..3)], around[each(0..3)]]
   bells = Bell.all.flat_map(bell => List.filled(counts[Int(bell)], bell))
-  expect meets(:noon, rung(bells.size, bells)) == counts.all(count => count == share)
+  expect meets(:noon, cycle(bells.size, bells)) == counts.all(count => count == share)
 }
 
 test "the beekeeper gets the softness that he asks for" {
   said = blanks(:gentle, "_ or more strokes, and none with a loudness over _.")
   (least, limit) = (number(said[0]), number(said[1]))
   for count in 0..30 {
-    soft = rung(count, Bell.all, loudness: limit)
+    soft = cycle(count, Bell.all, loudness: limit)
     expect meets(:gentle, soft) == (count >= least)
     for i in 0..count {
       var spoiled = copy soft
@@ -155,8 +160,8 @@ test "the innkeeper gets the pause that he asks for" {
   )
   for wait in [milliseconds(said[0]) - 1, milliseconds(said[0]), 19_000] {
     is_long = wait >= milliseconds(said[0])
-    expect meets(:ghost, rung(2, [:tenor], waits: [wait])) == is_long
-    expect meets(:ghost, rung(4, Bell.all, waits: [300, wait])) == is_long
+    expect meets(:ghost, cycle(2, [:tenor], waits: [wait])) == is_long
+    expect meets(:ghost, cycle(4, Bell.all, waits: [300, wait])) == is_long
   }
 }
 
@@ -165,11 +170,11 @@ test "the couple get the rounds that they ask for" {
   (round, apart) = (said[..3].map(word => bell_named(word)), milliseconds(said[3]))
   order = [Bell.all[each(0..3)], Bell.all[each(0..3)], Bell.all[each(0..3)]].list()
   for count in 0..13 {
-    expect meets(:wedding, rung(count, order, waits: [apart])) == (count == 6 and order == round)
-    expect not meets(:wedding, rung(count, order, waits: [apart, apart - 1]))
+    expect meets(:wedding, cycle(count, order, waits: [apart])) == (count == 6 and order == round)
+    expect not meets(:wedding, cycle(count, order, waits: [apart, apart - 1]))
   }
 
-  expect meets(:wedding, rung(6, round + order)) == (order == round)
+  expect meets(:wedding, cycle(6, round + order)) == (order == round)
 }
 
 test "the sisters get the threes and the pauses that they ask for" {
@@ -181,10 +186,10 @@ test "the sisters get the threes and the pauses that they ask for" {
   order = [Bell.all[each(0..3)], Bell.all[each(0..3)], Bell.all[each(0..3)]].list()
   bells = order.flat_map(bell => List.filled(3, bell))
   for count in 0..19 {
-    expect meets(:angelus, rung(count, bells, waits: [1, 1, pause]))
+    expect meets(:angelus, cycle(count, bells, waits: [1, 1, pause]))
       == (count == 9 and order == wanted)
-    expect not meets(:angelus, rung(count, bells, waits: [1, 1, pause, 1, 1, pause - 1]))
-    expect not meets(:angelus, rung(count, bells, waits: [1, 1, pause - 1, 1, 1, pause]))
+    expect not meets(:angelus, cycle(count, bells, waits: [1, 1, pause, 1, 1, pause - 1]))
+    expect not meets(:angelus, cycle(count, bells, waits: [1, 1, pause - 1, 1, 1, pause]))
   }
 }
 
@@ -198,10 +203,10 @@ test "the colonel gets the volleys that he asks for" {
   has_all = Bell.all.all(bell => order.has(bell))
   for bells in [order + Bell.all, Bell.all + order] {
     for count in 0..13 {
-      expect meets(:firing, rung(count, bells, waits: [1, limit - 1, 800]))
+      expect meets(:firing, cycle(count, bells, waits: [1, limit - 1, 800]))
         == (count == wanted and has_all)
-      expect not meets(:firing, rung(count, bells, waits: [1, limit, 800, 1, 1]))
-      expect not meets(:firing, rung(count, bells, waits: [1, 1, 800, limit, 1]))
+      expect not meets(:firing, cycle(count, bells, waits: [1, limit, 800, 1, 1]))
+      expect not meets(:firing, cycle(count, bells, waits: [1, 1, 800, limit, 1]))
     }
   }
 }
@@ -214,13 +219,13 @@ test "the fire warden gets the rounds that she asks for" {
   (round, apart) = (said[..3].map(word => bell_named(word)), milliseconds(said[3]))
   order = [Bell.all[each(0..3)], Bell.all[each(0..3)], Bell.all[each(0..3)]].list()
   for count in 0..19 {
-    expect meets(:back_rounds, rung(count, order, waits: [apart]))
+    expect meets(:back_rounds, cycle(count, order, waits: [apart]))
       == (count == 9 and order == round)
   }
 
-  expect meets(:back_rounds, rung(9, round + round + order)) == (order == round)
+  expect meets(:back_rounds, cycle(9, round + round + order)) == (order == round)
   for short in 0..8 {
     waits = List.filled_by(8, i => if i == short { apart - 1 } else { apart })
-    expect not meets(:back_rounds, rung(9, round, waits: waits))
+    expect not meets(:back_rounds, cycle(9, round, waits: waits))
   }
 }

@@ -94,6 +94,22 @@ pub fn set_solution(tab: BrowserTab, request: Request) {
   set_plan(tab, solution(request))
 }
 
+pub fn open_lists(tab: BrowserTab) {
+  for label in ["List the strokes", "List the pencil marks"] { tab.click(label) }
+}
+
+// Opens the last tab, with each bell at a height and a notch, and with both lists showing.
+pub fn open_for_pleasure(treble: (Int, Int), middle: (Int, Int), tenor: (Int, Int)) -> BrowserTab {
+  tab = open_tab("/")
+  tab.click("Ring for pleasure")
+  for (bell, (height, notch)) in [("Treble", treble), ("Middle", middle), ("Tenor", tenor)] {
+    set_bell(tab, bell, height, notch)
+  }
+
+  open_lists(tab)
+  tab
+}
+
 pub fn ring_for(tab: BrowserTab, time: Duration) {
   tab.set_frame_rate(10)
   tab.click("Release the bells")

@@ -1,7 +1,6 @@
 import json
-import ./helpers { longest_peal }
+import ./helpers { played, waiting }
 import ./peal { Peal }
-import ./ringing { Ringing }
 
 fn marks(notebook: Notebook, plan: Plan) -> List<Stroke> {
   lanes = Bell.all.map(bell => forecast(notebook, bell, plan.of(bell)))
@@ -13,9 +12,8 @@ test "after a peal, the bells that keep their settings are marked just as they'l
   other: Plan,
   keeps: [Bool; 3],
 ) {
-  var ringing = Ringing(Peal(first)), notebook = Notebook(), second = copy other
-  _ = ringing.advance(longest_peal)
-  notebook.record(ringing)
+  var notebook = Notebook(), second = copy other
+  notebook.record(played(first))
   for i, bell in Bell.all {
     if keeps[i] { second.set(bell, first.of(bell)) }
   }
@@ -26,7 +24,7 @@ test "after a peal, the bells that keep their settings are marked just as they'l
 
 test "an old count that's one short still gets all of its marks" {
   notebook = json.decode<Notebook>(`{"counts":{"middle 50 11":7}}`)
-  plan = Plan { ..Plan(Setting(50, 11), Setting(50, 11), Setting(0, 11)), waits: [0, 15, 60] }
+  plan = waiting(Plan(Setting(50, 11), Setting(50, 11), Setting(0, 11)), [0, 15, 60])
   expect marks(notebook, plan).map(it => it.at)
     == [3724, 4501, 5479, 6478, 7451, 8434, 9404, 10_363]
   expect forecast(notebook, :treble, plan.treble) == :unheard

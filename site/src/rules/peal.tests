@@ -1,11 +1,8 @@
-import ./bells { Setting, Wait }
-
-const down = Setting { height: 0, notch: 1 }
-
-fn waiting(plan: Plan, tenths: [Wait; 3]) -> Peal { Peal(Plan { ..plan, waits: tenths }) }
+import ./bells { Setting }
+import ./helpers { down, waiting }
 
 test "a wait moves its own bell's strokes, and changes nothing else about them" (plan: Plan) {
-  (late, prompt) = (Peal(plan), waiting(plan, [0, 0, 0]))
+  (late, prompt) = (Peal(plan), Peal(waiting(plan, [0, 0, 0])))
   for i, bell in Bell.all {
     expect late.strokes
         .filter(it => it.bell == bell)
@@ -16,7 +13,7 @@ test "a wait moves its own bell's strokes, and changes nothing else about them" 
 
 test "a waiting bell stays at its height with its clapper in the middle, and then swings as ever" {
   plan = Plan(down, Setting(50, 11), down)
-  (late, prompt) = (waiting(plan, [0, 15, 0]), Peal(plan))
+  (late, prompt) = (Peal(waiting(plan, [0, 15, 0])), Peal(plan))
   for at in 0..=1500 {
     frame = late.frame(:middle, at)
     expect frame.angle.is_near(50.0, 1e-9) and frame.lean == 0
@@ -31,11 +28,11 @@ test "a waiting bell stays at its height with its clapper in the middle, and the
 
 test "a bell that's down never lengthens the peal" {
   plan = Plan(down, Setting(10, 1), down)
-  expect waiting(plan, [60, 0, 60]).length == Peal(plan).length < 6000
+  expect Peal(waiting(plan, [60, 0, 60])).length == Peal(plan).length < 6000
 }
 
 test "strokes in the same millisecond are all kept, from the highest bell to the lowest" {
-  peal = waiting(Plan(Setting(80, 9), Setting(40, 2), Setting(70, 5)), [0, 27, 23])
+  peal = Peal(waiting(Plan(Setting(80, 9), Setting(40, 2), Setting(70, 5)), [0, 27, 23]))
   expect peal.strokes.map(it => (it.bell, it.at)) == [
     (Bell.tenor, 3928), (:treble, 4017), (:middle, 4017),
     (:tenor, 4733), (:middle, 4736), (:treble, 4822),
@@ -43,7 +40,7 @@ test "strokes in the same millisecond are all kept, from the highest bell to the
 }
 
 test "the longest peal is the Tenor's, from the top and after the longest wait" {
-  peal = waiting(Plan(down, down, Setting(170, 13)), [0, 0, 60])
+  peal = Peal(waiting(Plan(down, down, Setting(170, 13)), [0, 0, 60]))
   expect peal.strokes.size == 17 and (peal.strokes[0].at, peal.strokes[16].at) == (8105, 24_915)
   expect 26_650 <= peal.length < 26_750
 }

@@ -1,19 +1,13 @@
-import ./helpers { longest_peal, solution }
+import ./helpers { played, solution, waiting }
 import ./peal { Peal }
 
-fn rung(plan: Plan, milliseconds: Size = longest_peal) -> Ringing {
-  var ringing = Ringing(Peal(plan))
-  _ = ringing.advance(milliseconds)
-  ringing
-}
-
 test "no request is met by the bells that it opens with" (request: Request) {
-  expect verdict(request, rung(Progress().plan(request))) is :missed(_)
+  expect verdict(request, played(Progress().plan(request))) is :missed(_)
 }
 
 test "a peal that's cut short earns nothing, even with just seven strokes heard" {
   var progress = Progress()
-  ringing = rung(progress.plan(:seven), milliseconds: 3500)
+  ringing = played(progress.plan(:seven), milliseconds: 3500)
   expect ringing.heard().size == 7 and verdict(:seven, ringing) is none
   progress.record(:seven, ringing)
   expect progress.met.is_empty()
@@ -21,10 +15,10 @@ test "a peal that's cut short earns nothing, even with just seven strokes heard"
 
 test "a request is earned once, only by its own peal, and outlasts a later miss" {
   var progress = Progress()
-  progress.record(none, rung(solution(:seven)))
+  progress.record(none, played(solution(:seven)))
   expect progress.met.is_empty()
   for plan in [solution(:seven), solution(:seven), solution(:noon)] {
-    progress.record(:seven, rung(plan))
+    progress.record(:seven, played(plan))
     expect progress.met == [Request.seven]
   }
 }
@@ -33,7 +27,7 @@ test "silence earns nothing if any one bell started below 90 degrees" {
   (bell, low) = (each(Bell.treble, Bell.middle, Bell.tenor), each(0, 10))
   var plan = solution(:hush), progress = Progress()
   plan.set(bell, Setting { ..plan.of(bell), height: low })
-  ringing = rung(plan)
+  ringing = played(plan)
   progress.record(:hush, ringing)
   expect ringing.peal.strokes.is_empty() and progress.met.is_empty()
   expect verdict(:hush, ringing) is none
@@ -42,7 +36,7 @@ test "silence earns nothing if any one bell started below 90 degrees" {
 test "silence counts from 90 degrees, and not from 80" {
   (height, met) = each((80, 0), (90, 1))
   var progress = Progress()
-  ringing = rung(Plan { ..solution(:hush), middle: Setting { height, notch: 6 } })
+  ringing = played(Plan { ..solution(:hush), middle: Setting { height, notch: 6 } })
   progress.record(:hush, ringing)
   expect ringing.peal.strokes.is_empty() and progress.met.size == met
 }
@@ -51,25 +45,25 @@ test "the ghost's silence earns nothing if any one bell waited" {
   (bell, tenths) = (each(Bell.treble, Bell.middle, Bell.tenor), each(0, 1, 60))
   var plan = Plan(Setting(20, 7), Setting(20, 7), solution(:ghost).tenor), progress = Progress()
   plan.set_wait(bell, tenths)
-  ringing = rung(plan)
+  ringing = played(plan)
   progress.record(:ghost, ringing)
   expect judge(:ghost, ringing.heard()) == :met and progress.met.has(:ghost) == (tenths == 0)
 }
 
 test "only the ghost's bells lose the waits that were saved" (request: Request?) {
   var progress = Progress()
-  progress.set_plan(request, Plan { ..solution(:hush), waits: [1, 30, 60] })
+  progress.set_plan(request, waiting(solution(:hush), [1, 30, 60]))
   expect progress.plan(request).waits == if request == :ghost { [0, 0, 0] } else { [1, 30, 60] }
 }
 
 test "a bell is noted only once its wait and its swing are over, and whatever its wait was" {
-  plan = Plan { ..Plan(Setting(60, 1), down, Setting(170, 13)), waits: [0, 0, 60] }
-  end = 6000 + Peal(Plan { ..plan, waits: [0, 0, 0] }).length
+  plan = waiting(Plan(Setting(60, 1), down, Setting(170, 13)), [0, 0, 60])
+  end = 6000 + Peal(waiting(plan, [0, 0, 0])).length
   var progress = Progress()
-  progress.record(none, rung(plan, milliseconds: end - 1))
+  progress.record(none, played(plan, milliseconds: end - 1))
   expect progress.notebook.count(:treble, plan.treble) == 3
   expect progress.notebook.count(:tenor, plan.tenor) is none
-  progress.record(none, rung(plan, milliseconds: end))
+  progress.record(none, played(plan, milliseconds: end))
   expect progress.notebook.count(:tenor, plan.tenor) == 17
 }
 

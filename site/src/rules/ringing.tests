@@ -1,7 +1,5 @@
 import ./bells { Bell, Plan, Setting }
-import ./helpers { longest_peal }
-
-const down = Setting { height: 0, notch: 1 }
+import ./helpers { down, longest_peal }
 
 type FrameGap = Int where 0 <= it <= 3000
 

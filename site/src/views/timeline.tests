@@ -1,6 +1,7 @@
 import test_tabs { BrowserTab, css, open_tab, role, wait }
 import ../page_helpers {
-  FakeSpeaker, number_in, open_window, ring_to_the_end, set_bell, set_wait, status, waits,
+  FakeSpeaker, number_in, open_for_pleasure, open_lists, open_window, ring_to_the_end, set_bell,
+  set_wait, status, waits,
 }
 import ../sound/speaker { Speaker }
 
@@ -110,23 +111,8 @@ fn unheard(tab: BrowserTab) -> List<Text> { tab.texts(css(".unheard")) }
 // The lists have to be open.
 fn listed_marks(tab: BrowserTab) -> List<Text> { tab.texts(css(".mark-list li")) }
 
-fn open_lists(tab: BrowserTab) {
-  for label in ["List the strokes", "List the pencil marks"] { tab.click(label) }
-}
-
-fn ring_for_pleasure(treble: (Int, Int), middle: (Int, Int), tenor: (Int, Int)) -> BrowserTab {
-  tab = open_tab("/")
-  tab.click("Ring for pleasure")
-  for (bell, (height, notch)) in [("Treble", treble), ("Middle", middle), ("Tenor", tenor)] {
-    set_bell(tab, bell, height, notch)
-  }
-
-  open_lists(tab)
-  tab
-}
-
 test "a bell that's been heard is marked, its marks move with its wait, and it strikes on them" {
-  tab = ring_for_pleasure((0, 1), (50, 11), (0, 1))
+  tab = open_for_pleasure((0, 1), (50, 11), (0, 1))
   expect unheard(tab) == ["Middle: Not heard yet"] and tab.count(css(".mark")) == 0
   expect tab.is_visible("The notebook has no strokes for these settings.")
   ring_to_the_end(tab)
@@ -158,7 +144,7 @@ test "a bell that's been heard is marked, its marks move with its wait, and it s
 }
 
 test "a bell that's caught after its wait stays unheard, and has marks once it has finished" {
-  tab = ring_for_pleasure((60, 1), (0, 1), (170, 13))
+  tab = open_for_pleasure((60, 1), (0, 1), (170, 13))
   set_wait(tab, "Tenor", 60)
   tab.set_frame_rate(5)
   tab.click("Release the bells")
@@ -182,14 +168,14 @@ test "a bell that's caught after its wait stays unheard, and has marks once it h
 }
 
 test "a setting that was heard to be silent has no marks, and isn't called unheard" {
-  tab = ring_for_pleasure((0, 1), (0, 1), (100, 7))
+  tab = open_for_pleasure((0, 1), (0, 1), (100, 7))
   expect unheard(tab) == ["Tenor: Not heard yet"]
   ring_to_the_end(tab)
   expect unheard(tab).is_empty() and tab.count(css(".mark")) == 0
 }
 
 test "every mark is in view, whether or not there's a peal on the timeline" {
-  tab = ring_for_pleasure((0, 1), (0, 1), (170, 13))
+  tab = open_for_pleasure((0, 1), (0, 1), (170, 13))
   tab.click("Hurry")
   ring_to_the_end(tab)
   if each(true, false) {
@@ -219,7 +205,7 @@ test "a lane says that it's unheard in that lane" {
 }
 
 test "the last peal is faded, and called the last, for just as long as a setting differs" {
-  tab = ring_for_pleasure((0, 1), (50, 11), (0, 1))
+  tab = open_for_pleasure((0, 1), (50, 11), (0, 1))
   ring_to_the_end(tab)
   for (slider, other, same) in [("wait", 15, 0), ("height", 60, 50), ("clapper", 12, 11)] {
     tab.type("Middle {slider}", "{other}")
@@ -242,7 +228,7 @@ test "a peal that's still ringing isn't faded by another tab's sliders" {
 }
 
 test "on a phone, a slider stays under the finger as the list of marks grows and shrinks" {
-  tab = ring_for_pleasure((0, 1), (50, 11), (0, 1))
+  tab = open_for_pleasure((0, 1), (50, 11), (0, 1))
   tab.resize(390, 800)
   ring_to_the_end(tab)
   var places = List<F64>()
