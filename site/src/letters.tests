@@ -106,7 +106,7 @@ test "the mother gets the silence and the height that she asks for" {
   }
 }
 
-test "no other request has a height that its letter keeps quiet about" (request: Request) {
+test "a request sets a lowest height just where its letter says so" (request: Request) {
   expect (request.lowest > 0) == letter(request).terms.contains("°")
 }
 

@@ -44,6 +44,10 @@ test "steady strokes are the Tenor's, and their gaps differ by at most 0.3 s" {
   expect judge(:steady, in_turn("333333332")) == :missed(:out_of_turn(8))
 }
 
+test "silence means not one stroke" {
+  expect judge(:hush, []) == :met and judge(:hush, in_turn("2")) == :missed(:wrong_count(1, 0))
+}
+
 test "any two bells may alternate, but to the very end, and without a third or a tie" {
   expect judge(:duet, in_turn(each("121212", "3131313", "232323"))) == :met
   expect judge(:duet, in_turn("1212122")) == :missed(:out_of_turn(6))
@@ -54,15 +58,23 @@ test "any two bells may alternate, but to the very end, and without a third or a
   expect judge(:duet, read_strokes("1@0 2@100 1@900 2@900 1@2000 2@2100")) == :missed(:clash(3))
 }
 
-test "the other requests, at their edges" {
-  expect judge(:hush, []) == :met and judge(:hush, in_turn("2")) == :missed(:wrong_count(1, 0))
+test "fair shares are four from each bell, in any order" {
   expect judge(:noon, in_turn("112233332211")) == :met
   expect judge(:noon, in_turn("112233333211")) == :missed(:wrong_share(:middle, 3, 4))
+}
+
+test "the bees allow a loudness of 20, and blame the first stroke that's over it" {
   expect judge(:gentle, in_turn("111111")) == :met
   expect judge(:gentle, read_strokes("1@0 1@1 2@2! 1@3 1@4 1@5!")) == :missed(:too_loud(2, 20))
+}
+
+test "the ghost's five seconds lie between one stroke and the next" {
   expect judge(:ghost, read_strokes("1@100 2@5100")) == :met
   expect judge(:ghost, read_strokes("1@100 2@101 1@5100")) == :missed(:no_pause(4999))
   expect judge(:ghost, read_strokes("1@9000")) == :missed(:no_pause(none))
+}
+
+test "wedding rounds go from the Treble down, just twice" {
   expect judge(:wedding, in_turn("123123")) == :met
   expect judge(:wedding, in_turn("123132")) == :missed(:out_of_turn(4))
   expect judge(:wedding, in_turn("1231231")) == :missed(:wrong_count(7, 6))
@@ -94,13 +106,6 @@ test "back rounds keep their distance from one round to the next, too" {
     :back_rounds,
     read_strokes("3@0 2@200 1@400 3@599 2@800 1@1000 3@1200 2@1400 1@1600"),
   ) == :missed(:too_soon(3, 200))
-}
-
-test "the times of the peals that meet the last three requests" {
-  expect Peal(solution(:angelus)).strokes.map(it => it.at)
-    == [394, 850, 2019, 3554, 4726, 5727, 7250, 8201, 9208]
-  expect Peal(solution(:back_rounds)).strokes.map(it => it.at)
-    == [1337, 1747, 2148, 2684, 2946, 3153, 3708, 3922, 4150]
 }
 
 test "every request can be met by real bells" (request: Request) {

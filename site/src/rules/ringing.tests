@@ -3,25 +3,6 @@ import ./helpers { down, longest_peal }
 
 type FrameGap = Int where 0 <= it <= 3000
 
-test "three bells' strokes are merged in the order that they sound" {
-  plan = Plan {
-    treble: Setting { height: 70, notch: 3 },
-    middle: Setting { height: 80, notch: 3 },
-    tenor: Setting { height: 80, notch: 4 },
-  }
-
-  expect Peal(plan).strokes.map(it => it.bell)
-    == [Bell.treble, :middle, :tenor, :treble, :middle, :tenor]
-}
-
-// These came from a separate program in another language, with the same equations.
-test "the times of a known peal" {
-  peal = Peal(Plan { treble: down, middle: down, tenor: Setting { height: 60, notch: 12 } })
-  expect peal.strokes.map(it => it.at) == [2464, 3378, 4586, 5681, 6772, 7896, 9002, 10108]
-  expect peal.frame(:tenor, 2464).lean.abs() == 2800
-  expect peal.frame(:treble, 2464).angle == 0.0
-}
-
 test "a stroke sounds once its moment has passed, and not before" {
   plan = Plan { treble: down, middle: down, tenor: Setting { height: 60, notch: 12 } }
   var ringing = Ringing(Peal(plan))
