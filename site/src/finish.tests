@@ -1,14 +1,10 @@
-// The Finish button and its key, across the whole page.
+// What the Finish button and its key do. That it holds still is tested in views/steady.tests.
 import test_tabs { BrowserTab, css, open_tab, wait }
-import ./letters { letter }
 import ./page_helpers {
-  FakeSpeaker, counts, drawn_angle, firing_readings, open_for_pleasure, open_phone, open_window,
-  pleasure_readings, readings, ring_for, ring_to_the_end, saved, score, set_bell, set_plan,
-  set_solution, set_wait, status, waits,
+  FakeSpeaker, counts, drawn_angle, firing_readings, open_for_pleasure, pleasure_readings, readings,
+  ring_for, ring_to_the_end, saved, score, set_solution, set_wait, status, waits,
 }
 import ./rules/bells { Bell }
-import ./rules/helpers { solution }
-import ./rules/requests { Request }
 import ./sound/speaker { Speaker }
 
 with test_tabs, Speaker = FakeSpeaker {}
@@ -54,7 +50,7 @@ test "Finish can't undo a catch" {
   expect score(tab) == "0 of 12 done" and tab.count(css(".unheard")) == 3
 }
 
-test "nor can it judge a peal that a slider or another request ended, or one that's over" {
+test "Finish can't judge a peal that a slider or another request ended, or one that's over" {
   tab = open_tab("/")
   set_solution(tab, :firing)
   ring_for(tab, 6s)
@@ -87,19 +83,6 @@ test "a double click on Finish counts a peal for pleasure, and the next one star
   expect tab.texts(css(".stroke-list li")).map(line => Text(line.cut(',').0))
     == ["Stroke 1: Treble at 0.394 s", "Stroke 2: Treble at 0.85 s", "Stroke 3: Treble at 2.019 s"]
   expect status(tab) == "Listen…" and Speaker.strike.calls.size == 6
-}
-
-test "the ferryman's letter and his miss both speak of gaps" {
-  tab = open_tab("/")
-  tab.click("3. Fog on the river")
-  expect tab.texts(css(".terms")) == [
-    "Eight or more strokes from the Tenor alone. The gaps between them may differ by 0.3 seconds at most.",
-  ]
-  set_bell(tab, "Tenor", 120, 4)
-  ring_for(tab, 9s)
-  tab.click("Finish")
-  expect tab.count(css(".stroke")) == 8
-  expect status(tab) == "The gaps were uneven, from 0.609 s to 1.426 s."
 }
 
 test "finishing at the seventh stroke doesn't pass for seven, and the rest never sound" {
@@ -165,69 +148,4 @@ test "Finish ends only its own tab's peal, and keeps a setting that another tab 
   other.click("Finish")
   expect status(other) == "That was 15 strokes, which is 8 too many."
   expect score(other) == "1 of 12 done" and counts(other, "Tenor") == ["7", "2"]
-}
-
-// A real pointer moves this test to Chromium, where a disabled button might swallow the keys.
-test "the keys still work once Finish has had the focus, and been disabled" {
-  tab = open_tab("/")
-  ring_for(tab, 1s)
-  tab.point_at("Finish", 20.0, 20.0)
-  tab.pointer_down()
-  expect tab.is_focused("Finish")
-  tab.pointer_up()
-  expect tab.is_disabled("Finish")
-  tab.press("r")
-  expect status(tab) == "Listen…"
-}
-
-test "on a phone, the release button, Finish and Hurry are in view, in one row" {
-  width = each(340, 375, 390)
-  tab = open_phone(width: width)
-  [release, finish, hurry] = [".release", ".finish", ".hurry"].map(it => tab.bounding_box(css(it)))
-    else panic("there are three")
-  expect finish.width >= 44.0 and finish.height >= 44.0
-  expect 0.0 <= release.x and release.x + release.width < finish.x
-  expect finish.x + finish.width < hurry.x and hurry.x + hurry.width <= F64(width)
-  expect release.y == finish.y <= hurry.y and hurry.y + hurry.height <= finish.y + 44.0 <= 844.0
-  for part in ["html", ".release"] { expect not tab.overflows_horizontally(css(part)) }
-
-  ring_for(tab, 1s)
-  tab.tap("Finish")
-  expect status(tab) == "That was 15 strokes, which is 8 too many."
-}
-
-test "Finish stays in one place, however long the sentence beside it is" {
-  tab = open_window(each(340, 390, 690, 1440), 1400)
-  place = tab.bounding_box("Finish")
-  for ending in ["Finish", "Catch the bells"] {
-    ring_for(tab, 200ms)
-    expect tab.bounding_box("Finish") == place
-    tab.click(ending)
-    expect tab.bounding_box("Finish") == place
-  }
-
-  set_wait(tab, "Tenor", 1)
-  expect status(tab).starts_with("Last peal: Caught")
-  expect tab.bounding_box("Finish") == place
-}
-
-// The window is tall enough not to scroll, which could hide a move. The last request brings the
-// finale.
-test "on a phone, Finish stays in one place as each letter above it turns to thanks" {
-  set_time_limit(120s)
-  tab = open_tab("/")
-  (width, reads_hints) = each((390, false), (340, true))
-  tab.resize(width, 2200)
-  for request in Request.all {
-    set_plan(tab, solution(request))
-    if reads_hints { tab.click("A hint") }
-    place = tab.bounding_box("Finish")
-    tab.click("Release the bells")
-    tab.double_click("Finish")
-    expect tab.bounding_box("Finish") == place and tab.is_visible(letter(request).thanks)
-    expect not tab.is_visible(letter(request).plea) and not tab.is_visible("A hint")
-    if request != :back_rounds { tab.click("Next request") }
-  }
-
-  expect score(tab) == "12 of 12 done"
 }

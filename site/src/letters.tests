@@ -1,6 +1,8 @@
 // Holds each letter's terms to the judge. A test reads the numbers and the bells out of the letter,
 // and rings strokes that just meet them and just miss them. If the words around those change, the
 // test stops, so that someone checks that it still tries what they say.
+import test_tabs { css, open_tab }
+import ./page_helpers { ring_for, set_bell, status }
 import ./rules/bells { Bell, Plan, Setting, height_step }
 import ./rules/judge { judge }
 import ./rules/strokes { Loudness, Stroke }
@@ -92,6 +94,19 @@ test "the ferryman gets the bell and the beat that he asks for" {
     // Each wait is near its neighbors, but the first is too far from the third.
     expect not meets(:steady, cycle(count, [wanted], waits: [900, 1000, 901 + leeway, 1000]))
   }
+}
+
+test "the ferryman's letter and his miss both speak of gaps" with test_tabs {
+  tab = open_tab("/")
+  tab.click("3. Fog on the river")
+  expect tab.texts(css(".terms")) == [
+    "Eight or more strokes from the Tenor alone. The gaps between them may differ by 0.3 seconds at most.",
+  ]
+  set_bell(tab, "Tenor", 120, 4)
+  ring_for(tab, 9s)
+  tab.click("Finish")
+  expect tab.count(css(".stroke")) == 8
+  expect status(tab) == "The gaps were uneven, from 0.609 s to 1.426 s."
 }
 
 test "the mother gets the silence and the height that she asks for" {

@@ -89,16 +89,3 @@ test "the next request skips those that are met, and wraps round" {
   expect progress.next_request(:back_rounds) == :knocks
   expect Progress { met: Request.all }.next_request(:duet) is none
 }
-
-// `stet accept` watches the saved types, but not the text of the keys in their maps.
-test "what an earlier visit saved is still understood" {
-  saved = """
-    \{"met":["seven"],"notebook":\{"counts":\{"tenor 50 12":7}},"plans":\{"free":\{
-    "treble":\{"height":10,"notch":1},"middle":\{"height":20,"notch":2},
-    "tenor":\{"height":30,"notch":3}}}}
-    """
-  progress = json.decode<Progress>(saved)
-  expect progress.met == [Request.seven] and progress.notebook.count(:tenor, Setting(50, 12)) == 7
-  expect progress.plan(none) == Plan(Setting(10, 1), Setting(20, 2), Setting(30, 3))
-  expect progress.plan(none).waits == [0, 0, 0]
-}

@@ -108,7 +108,7 @@ test "a release takes the rope out of the hand that holds it" {
   expect readings(tab) == new_game_readings and tab.is_visible("Catch the bells")
 }
 
-test "a change of request does too" {
+test "a change of request takes the rope out of the hand that holds it" {
   tab = open_tab("/")
   take_hold_of(tab, treble_rope)
   tab.press_in("1. Seven o'clock", "right")

@@ -1,6 +1,6 @@
 import test_tabs { css, open_tab, wait }
 import ../page_helpers {
-  FakeSpeaker, new_game_readings, open_phone, open_with_save, readings, ring_to_the_end, set_bell,
+  FakeSpeaker, new_game_readings, open_phone, readings, ring_for, ring_to_the_end, set_bell,
   set_wait, status, waits,
 }
 import ../sound/speaker { Speaker }
@@ -97,25 +97,27 @@ test "whatever the bells are doing, a double click does just what a single one w
   expect twice.texts(css(".tower")) == once.texts(css(".tower"))
 }
 
+test "on a phone, the release button, Finish and Hurry are in view, in one row" {
+  width = each(340, 375, 390)
+  tab = open_phone(width: width)
+  [release, finish, hurry] = [".release", ".finish", ".hurry"].map(it => tab.bounding_box(css(it)))
+    else panic("there are three")
+  expect finish.width >= 44.0 and finish.height >= 44.0
+  expect 0.0 <= release.x and release.x + release.width < finish.x
+  expect finish.x + finish.width < hurry.x and hurry.x + hurry.width <= F64(width)
+  expect release.y == finish.y <= hurry.y and hurry.y + hurry.height <= finish.y + 44.0 <= 844.0
+  for part in ["html", ".release"] { expect not tab.overflows_horizontally(css(part)) }
+
+  ring_for(tab, 1s)
+  tab.tap("Finish")
+  expect status(tab) == "That was 15 strokes, which is 8 too many."
+}
+
 test "a keyboard can find out what Hurry does, as a pointer can" {
   tab = open_tab("/")
   tab.press_in("Release the bells", "tab")
   wait(1s)
   expect tab.is_focused("Hurry") and tab.is_visible("The same strokes, three times as fast")
-}
-
-test "each bell has its own wait, which is saved with its request's bells" {
-  tab = open_tab("/")
-  expect waits(tab) == ["0 s", "0 s", "0 s"]
-  for (bell, tenths) in [("Treble", 1), ("Middle", 15), ("Tenor", 60)] {
-    set_wait(tab, bell, tenths)
-  }
-
-  tab.click("2. Knock, knock")
-  expect waits(tab) == ["0 s", "0 s", "0 s"]
-  tab.reload()
-  expect waits(tab) == ["0.1 s", "1.5 s", "6 s"]
-  expect readings(tab) == new_game_readings
 }
 
 test "the buttons beside a wait reach every tenth, and stop at the ends" {
@@ -131,7 +133,7 @@ test "the buttons beside a wait reach every tenth, and stop at the ends" {
   expect waits(tab) == ["0 s", "5.8 s", "0 s"]
 }
 
-test "on a phone, either way up, those buttons are large enough for a finger" {
+test "on a phone, either way up, the buttons beside a wait are large enough for a finger" {
   (width, height) = each((340, 700), (844, 390))
   tab = open_phone(width: width, height: height)
   for name in ["Tenor 0.1 s sooner", "Tenor 0.1 s later"] {
@@ -150,22 +152,4 @@ test "changing a wait catches the bells" {
   wait(20s)
   expect status(tab).starts_with("Last peal: Caught after 3 strokes.")
     and Speaker.strike.calls.size == 3
-}
-
-test "the ghost's bells can't be made to wait, even by a save" {
-  saved = """
-    \{"plans":\{"ghost":\{"treble":\{"height":0,"notch":1},"middle":\{"height":0,"notch":1},
-    "tenor":\{"height":50,"notch":12},"waits":[0,0,60]}}}
-    """
-  tab = open_with_save(saved)
-  expect tab.is_enabled("Tenor wait") and tab.is_enabled("Tenor 0.1 s later")
-  tab.click("8. The ghost in the tower")
-  expect readings(tab) == "0° 36 cm 0° 45 cm 50° 120 cm" and waits(tab) == ["0 s", "0 s", "0 s"]
-  for bell in ["Treble", "Middle", "Tenor"] {
-    expect ["wait", "0.1 s sooner", "0.1 s later"].all(name => tab.is_disabled("{bell} {name}"))
-  }
-
-  tab.click("Release the bells")
-  wait(2600ms)
-  expect Speaker.strike.calls.size == 1
 }

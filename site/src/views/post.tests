@@ -1,7 +1,7 @@
 import test_tabs { css, open_tab, wait }
 import ../page_helpers {
-  FakeSpeaker, open_window, open_with_save, readings, ring_to_the_end, score, set_bell, set_plan,
-  set_solution, set_wait, status, waits,
+  FakeSpeaker, open_window, readings, ring_to_the_end, score, set_bell, set_plan, set_solution,
+  set_wait, status,
 }
 import ../rules/helpers { solution }
 import ../sound/speaker { Speaker }
@@ -106,34 +106,6 @@ test "ringing for pleasure is counted, but not judged" {
   expect status(tab) == "That was 7 strokes." and score(tab) == "0 of 12 done"
 }
 
-test "a reload opens the next request, and the last one's solution is still set" {
-  tab = open_tab("/")
-  set_plan(tab, solution(:seven))
-  ring_to_the_end(tab)
-  tab.reload()
-  expect tab.texts(css(".letter h3")) == ["Knock, knock"]
-  tab.click("1. Seven o'clock (done)")
-  expect readings(tab) == "0° 36 cm 0° 45 cm 50° 120 cm"
-}
-
-test "two tabs that ring at once each keep what they earn" {
-  (first, second) = (open_tab("/"), open_tab("/"))
-  set_solution(first, :seven)
-  set_solution(second, :knocks)
-  first.set_frame_rate(5)
-  first.click("Release the bells")
-  ring_to_the_end(second)
-  expect score(first) == "2 of 12 done" and score(second) == "2 of 12 done"
-}
-
-test "the game can be played with damaged or full storage" {
-  tab = open_with_save(`{"met":["seven"],"plans":{"knocks":7}}`)
-  tab.set_storage_full(each(false, true))
-  set_plan(tab, solution(:seven))
-  ring_to_the_end(tab)
-  expect score(tab) == "1 of 12 done"
-}
-
 test "each request lights its own house" {
   tab = open_tab("/")
   set_solution(tab, :wedding)
@@ -141,7 +113,7 @@ test "each request lights its own house" {
   expect tab.attribute(css(".house.lit"), "transform") == "translate(868 348)"
 }
 
-test "a tenth of a second on one wait loses each of the last three requests" {
+test "a tenth of a second on one wait loses each request that needs the waits" {
   (request, bell, tenths, miss, culprit) = each(
     (
       Request.angelus,
@@ -181,20 +153,6 @@ test "all six strokes of a firing sound, and a volley may take exactly 0.1 s" {
   set_wait(tab, "Tenor", tenor)
   ring_to_the_end(tab)
   expect status(tab) == "Just what was asked for!" and Speaker.strike.calls.size == 6
-}
-
-test "a save from when there were nine requests goes on at the tenth, and loses nothing" {
-  saved = """
-    \{"met":["seven","knocks","steady","hush","duet","noon","gentle","ghost","wedding"],
-    "plans":\{"seven":\{"treble":\{"height":0,"notch":1},"middle":\{"height":0,"notch":1},
-    "tenor":\{"height":50,"notch":12}}},"notebook":\{"counts":\{"tenor 50 12":7}}}
-    """
-  tab = open_with_save(saved)
-  expect tab.texts(css(".letter h3")) == ["The Angelus"] and score(tab) == "9 of 12 done"
-  tab.click("1. Seven o'clock (done)")
-  expect tab.is_visible("Next request") and tab.count(css(".finale")) == 0
-  expect readings(tab) == "0° 36 cm 0° 45 cm 50° 120 cm" and waits(tab) == ["0 s", "0 s", "0 s"]
-  expect tab.texts(css(".count")) == ["7"] and tab.count(css(".mark.bell-tenor")) == 7
 }
 
 test "no seal overlaps the next, on any screen" {

@@ -1,8 +1,12 @@
 // The release button and Finish keep their place in the window, whatever a peal does.
-import test_tabs { BoundingBox, BrowserTab, css, role, wait }
-import ./page_helpers { FakeSpeaker, open_phone, open_window, scroll_to, set_plan, status }
-import ./rules/helpers { solution }
-import ./sound/speaker { Speaker }
+import test_tabs { BoundingBox, BrowserTab, css, open_tab, role, wait }
+import ../letters { letter }
+import ../page_helpers {
+  FakeSpeaker, open_phone, open_window, ring_for, score, scroll_to, set_plan, set_wait, status,
+}
+import ../rules/helpers { solution }
+import ../rules/requests { Request }
+import ../sound/speaker { Speaker }
 
 with test_tabs, Speaker = FakeSpeaker {}
 
@@ -13,6 +17,21 @@ fn scroll_to_the_bottom(tab: BrowserTab) { tab.scroll_by(css(".timeline"), 0.0, 
 fn click_in_place(tab: BrowserTab) {
   tab.pointer_down()
   tab.pointer_up()
+}
+
+test "Finish stays in one place, however long the sentence beside it is" {
+  tab = open_window(each(340, 390, 690, 1440), 1400)
+  place = tab.bounding_box("Finish")
+  for ending in ["Finish", "Catch the bells"] {
+    ring_for(tab, 200ms)
+    expect tab.bounding_box("Finish") == place
+    tab.click(ending)
+    expect tab.bounding_box("Finish") == place
+  }
+
+  set_wait(tab, "Tenor", 1)
+  expect status(tab).starts_with("Last peal: Caught")
+  expect tab.bounding_box("Finish") == place
 }
 
 test "at the bottom of an open list, the button stays under the mouse" {
@@ -61,6 +80,27 @@ test "in a narrow window, Finish stays put as a long sentence gives way to a sho
   before = places(tab)
   tab.press("r")
   expect places(tab) == before and status(tab) == "Listen…"
+}
+
+// The window is tall enough not to scroll, which could hide a move. The last request brings the
+// finale.
+test "on a phone, Finish stays in one place as each letter above it turns to thanks" {
+  set_time_limit(120s)
+  tab = open_tab("/")
+  (width, reads_hints) = each((390, false), (340, true))
+  tab.resize(width, 2200)
+  for request in Request.all {
+    set_plan(tab, solution(request))
+    if reads_hints { tab.click("A hint") }
+    place = tab.bounding_box("Finish")
+    tab.click("Release the bells")
+    tab.double_click("Finish")
+    expect tab.bounding_box("Finish") == place and tab.is_visible(letter(request).thanks)
+    expect not tab.is_visible(letter(request).plea) and not tab.is_visible("A hint")
+    if request != :back_rounds { tab.click("Next request") }
+  }
+
+  expect score(tab) == "12 of 12 done"
 }
 
 test "on a phone, the buttons hold still as a letter's own button ends a peal" {
