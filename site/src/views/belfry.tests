@@ -52,6 +52,29 @@ test "a waiting bell stays at its height, tied, while the others swing" {
   expect drawn_angle(tab, "tenor") < 160.0 and tab.count(css(".held")) == 0
 }
 
+test "a bell sparks when it's struck, and not before" {
+  tab = open_tab("/")
+  tab.click("Release the bells")
+  wait(2s)
+  expect tab.count(css(".bell-tenor .spark")) == 0
+  wait(600ms)
+  expect tab.count(css(".bell-tenor .spark")) == 1
+
+  // It's on the side where the clapper is.
+  side = number_in(tab, ".bell-tenor .clapper", "transform", "rotate(", ")").sign()
+  expect number_in(tab, ".bell-tenor .blow", "transform", "rotate(", ")") == side * 28.0
+}
+
+test "another tab's sliders don't change a clapper that's swinging" {
+  (tab, other) = (open_tab("/"), open_tab("/"))
+  tab.click("Release the bells")
+  other.type("Tenor clapper", "1")
+  wait(1s)
+  expect tab.attribute(css(".bell-tenor .ball"), "cy") == "20"
+  tab.click("Catch the bells")
+  expect tab.attribute(css(".bell-tenor .ball"), "cy") == "9"
+}
+
 test "pulling a rope raises its bell, at any size of window" {
   tab = open_window(each(1280, 500), 800)
   drag(tab, treble_rope, treble_rope.moved(right: 14.0, down: 28.0))

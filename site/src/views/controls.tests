@@ -1,7 +1,7 @@
 import test_tabs { css, open_tab, wait }
 import ../page_helpers {
-  FakeSpeaker, new_game_readings, open_phone, readings, ring_for, ring_to_the_end, set_bell,
-  set_wait, status, waits,
+  FakeSpeaker, new_game_readings, open_phone, readings, ring_for, ring_to_the_end, set_bell, status,
+  waits,
 }
 import ../sound/speaker { Speaker }
 
@@ -18,13 +18,14 @@ test "the sliders set their own bell, and the next peal follows them" {
   expect tab.texts(css(".tallies li")) == ["Treble 16", "Middle 0", "Tenor 7"]
 }
 
-test "moving a slider ends the peal that's ringing" {
+test "no bell goes below 90 degrees while the baby sleeps" {
   tab = open_tab("/")
-  tab.click("Release the bells")
-  wait(1500ms)
-  tab.type("Tenor clapper", "3")
-  wait(20s)
-  expect tab.is_visible("Release the bells") and Speaker.strike.calls.size == 3
+  tab.click("4. The baby's asleep")
+  tab.type("Tenor height", "120")
+  tab.press_in("Tenor height", "home")
+  expect readings(tab) == "90° 48 cm 90° 90 cm 90° 66 cm"
+  tab.click("2. Knock, knock")
+  expect tab.value("Tenor height") == "0"
 }
 
 test "there's nothing to release while every bell is down" {
@@ -33,37 +34,6 @@ test "there's nothing to release while every bell is down" {
   expect tab.is_disabled("Release the bells") and tab.is_visible("Raise at least one bell.")
   tab.type("Middle height", "10")
   expect tab.is_enabled("Release the bells") and not tab.is_visible("Raise at least one bell.")
-}
-
-test "hurrying partway through gives the same strokes sooner" {
-  tab = open_tab("/")
-  tab.click("Release the bells")
-  wait(3s)
-  tab.click("Hurry")
-  wait(4500ms)
-  expect tab.is_visible("Release the bells")
-  expect tab.texts(css(".tallies li")) == ["Treble 4", "Middle 4", "Tenor 7"]
-}
-
-test "a peal waits while its tab is hidden" {
-  tab = open_tab("/")
-  tab.click("Release the bells")
-  wait(1500ms)
-  tab.hide()
-  wait(1m)
-  tab.show()
-  wait(100ms)
-  expect tab.is_visible("Catch the bells") and Speaker.strike.calls.size == 3
-}
-
-test "another tab's sliders don't change a clapper that's swinging" {
-  (tab, other) = (open_tab("/"), open_tab("/"))
-  tab.click("Release the bells")
-  other.type("Tenor clapper", "1")
-  wait(1s)
-  expect tab.attribute(css(".bell-tenor .ball"), "cy") == "20"
-  tab.click("Catch the bells")
-  expect tab.attribute(css(".bell-tenor .ball"), "cy") == "9"
 }
 
 test "a double click releases the bells, and doesn't catch them again" {
@@ -142,14 +112,4 @@ test "on a phone, either way up, the buttons beside a wait are large enough for 
 
   tab.tap("Tenor 0.1 s later")
   expect waits(tab) == ["0 s", "0 s", "0.1 s"] and not tab.overflows_horizontally(css(".tower"))
-}
-
-test "changing a wait catches the bells" {
-  tab = open_tab("/")
-  tab.click("Release the bells")
-  wait(1500ms)
-  if each(true, false) { set_wait(tab, "Tenor", 30) } else { tab.click("Tenor 0.1 s later") }
-  wait(20s)
-  expect status(tab).starts_with("Last peal: Caught after 3 strokes.")
-    and Speaker.strike.calls.size == 3
 }

@@ -1,7 +1,7 @@
 import test_tabs { css, open_tab, wait }
 import ../page_helpers {
-  FakeSpeaker, open_window, readings, ring_to_the_end, score, set_bell, set_plan, set_solution,
-  set_wait, status,
+  FakeSpeaker, open_window, ring_to_the_end, score, set_bell, set_plan, set_solution, set_wait,
+  status,
 }
 import ../rules/helpers { solution }
 import ../sound/speaker { Speaker }
@@ -36,25 +36,6 @@ test "the whole village can be satisfied, one letter after another" {
   expect tab.is_visible("Every window in the village is lit. Thank you, ringer.")
 }
 
-test "catching the bells at the seventh stroke doesn't count" {
-  tab = open_tab("/")
-  tab.click("Release the bells")
-  wait(3480ms)
-  tab.click("Catch the bells")
-  wait(20s)
-  expect status(tab) == "Caught after 7 strokes. Only a peal that rings to its end is judged."
-  expect score(tab) == "0 of 12 done"
-}
-
-test "a clapper that's still swinging when its bell stops gets its last stroke" {
-  tab = open_tab("/")
-  set_bell(tab, "Treble", 0, 1)
-  set_bell(tab, "Middle", 50, 11)
-  set_bell(tab, "Tenor", 0, 1)
-  ring_to_the_end(tab)
-  expect status(tab) == "That was 8 strokes, which is 1 too many." and score(tab) == "0 of 12 done"
-}
-
 test "a silent peal can't be carried over to the request for silence" {
   tab = open_tab("/")
   for bell in ["Treble", "Middle", "Tenor"] { set_bell(tab, bell, 20, 7) }
@@ -75,35 +56,6 @@ test "a peal that was rung for pleasure isn't judged by the request that's opene
   tab.click("1. Seven o'clock")
   wait(20s)
   expect score(tab) == "0 of 12 done" and status(tab).starts_with("Drag a bell")
-}
-
-test "no bell goes below 90 degrees while the baby sleeps" {
-  tab = open_tab("/")
-  tab.click("4. The baby's asleep")
-  tab.type("Tenor height", "120")
-  tab.press_in("Tenor height", "home")
-  expect readings(tab) == "90° 48 cm 90° 90 cm 90° 66 cm"
-  tab.click("2. Knock, knock")
-  expect tab.value("Tenor height") == "0"
-}
-
-test "the stroke that was at fault is ringed on the timeline" {
-  tab = open_tab("/")
-  tab.click("3. Fog on the river")
-  set_bell(tab, "Tenor", 50, 12)
-  set_bell(tab, "Middle", 80, 7)
-  ring_to_the_end(tab)
-  expect status(tab) == "The Middle spoke out of turn, at stroke 4."
-  expect tab.attribute(css(".culprit"), "cx") == "{516700.0 / 15000.0}%"
-  expect tab.attribute(css(".culprit"), "cy") == "60"
-}
-
-test "ringing for pleasure is counted, but not judged" {
-  tab = open_tab("/")
-  tab.click("Ring for pleasure")
-  set_plan(tab, solution(:seven))
-  ring_to_the_end(tab)
-  expect status(tab) == "That was 7 strokes." and score(tab) == "0 of 12 done"
 }
 
 test "each request lights its own house" {

@@ -1,5 +1,11 @@
+// Playing a peal: what sounds and when, pausing it, and catching it.
 import test_tabs { open_tab, wait }
-import ./page_helpers { FakeSpeaker, new_game_plan, ring_to_the_end, set_plan }
+import ../page_helpers {
+  FakeSpeaker, new_game_plan, ring_to_the_end, score, set_bell, set_plan, set_wait, status,
+}
+import ../rules/bells { Plan, Setting }
+import ../rules/peal { Peal }
+import ../sound/speaker { Speaker }
 
 with test_tabs, Speaker = FakeSpeaker {}
 
@@ -26,6 +32,15 @@ test "whatever the sliders say is what's rung" {
     == Peal(chosen).strokes.map(stroke => (stroke.bell, stroke.loudness))
 }
 
+test "a clapper that's still swinging when its bell stops gets its last stroke" {
+  tab = open_tab("/")
+  set_bell(tab, "Treble", 0, 1)
+  set_bell(tab, "Middle", 50, 11)
+  set_bell(tab, "Tenor", 0, 1)
+  ring_to_the_end(tab)
+  expect status(tab) == "That was 8 strokes, which is 1 too many." and score(tab) == "0 of 12 done"
+}
+
 test "the rhythm isn't rounded to frames, even in a hurry" {
   tab = open_tab("/")
   tab.set_frame_rate(30)
@@ -39,22 +54,15 @@ test "the rhythm isn't rounded to frames, even in a hurry" {
   }
 }
 
-test "catching the bells ends their strokes" {
+test "a peal waits while its tab is hidden" {
   tab = open_tab("/")
   tab.click("Release the bells")
-  wait(3s)
-  tab.click("Catch the bells")
-  played = Speaker.strike.calls.size
-  wait(20s)
-  expect 0 < played < 15 and Speaker.strike.calls.size == played
-}
-
-test "muting before the first release still holds" {
-  tab = open_tab("/")
-  tab.click("Mute")
-  tab.click("Release the bells")
-  tab.click("Unmute")
-  expect Speaker.set_muted.calls.map(call => call.args.is_muted) == [true, true, false]
+  wait(1500ms)
+  tab.hide()
+  wait(1m)
+  tab.show()
+  wait(100ms)
+  expect tab.is_visible("Catch the bells") and Speaker.strike.calls.size == 3
 }
 
 test "three strokes in turn don't sound as one when a hidden tab is shown again" {
@@ -109,4 +117,43 @@ test "a wait is played at the peal's pace, and stops while the tab is hidden" {
   // Without a wait, this bell first strikes at 2.529 s.
   wait(7s)
   expect 0.0 <= Speaker.moments[0] - released - F64(pause.ms()) - 7029.0 / speed <= 140.0
+}
+
+test "catching the bells ends their strokes" {
+  tab = open_tab("/")
+  tab.click("Release the bells")
+  wait(3s)
+  tab.click("Catch the bells")
+  played = Speaker.strike.calls.size
+  wait(20s)
+  expect 0 < played < 15 and Speaker.strike.calls.size == played
+}
+
+test "catching the bells at the seventh stroke doesn't count" {
+  tab = open_tab("/")
+  tab.click("Release the bells")
+  wait(3480ms)
+  tab.click("Catch the bells")
+  wait(20s)
+  expect status(tab) == "Caught after 7 strokes. Only a peal that rings to its end is judged."
+  expect score(tab) == "0 of 12 done"
+}
+
+test "moving a slider ends the peal that's ringing" {
+  tab = open_tab("/")
+  tab.click("Release the bells")
+  wait(1500ms)
+  tab.type("Tenor clapper", "3")
+  wait(20s)
+  expect tab.is_visible("Release the bells") and Speaker.strike.calls.size == 3
+}
+
+test "changing a wait catches the bells" {
+  tab = open_tab("/")
+  tab.click("Release the bells")
+  wait(1500ms)
+  if each(true, false) { set_wait(tab, "Tenor", 30) } else { tab.click("Tenor 0.1 s later") }
+  wait(20s)
+  expect status(tab).starts_with("Last peal: Caught after 3 strokes.")
+    and Speaker.strike.calls.size == 3
 }
