@@ -37,6 +37,20 @@ test "H hurries, M mutes, and ? opens the help, which lists the keys" {
   expect tab.count(role(:dialog)) == 0
 }
 
+test "R and F do nothing while the help is open, and the peal rings on behind it" {
+  tab = open_tab("/")
+  ring_for(tab, 1s)
+  tab.click("How it works")
+  for key in ["r", "f"] {
+    tab.press(key)
+    expect status(tab) == "Listen…"
+  }
+
+  wait(20s)
+  expect status(tab) == "That was 15 strokes, which is 8 too many."
+    and tab.count(role(:dialog)) == 1
+}
+
 // A real pointer moves this test to Chromium, where a disabled button might swallow the keys.
 test "the keys still work once Finish has had the focus, and been disabled" {
   tab = open_tab("/")

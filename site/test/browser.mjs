@@ -103,6 +103,16 @@ async function openTab(send, url) {
         await ear.wait(0);
       }, label),
 
+    slide: (label, value) =>
+      run(async (name, position) => {
+        const slider = document.querySelector(`input[aria-label="${name}"]`);
+        slider.value = position;
+        slider.dispatchEvent(new Event("input", { bubbles: true }));
+        await ear.wait(0);
+      }, label, value),
+    texts: (selector) =>
+      run((it) => [...document.querySelectorAll(it)].map((found) => found.textContent), selector),
+
     // `key` is what the key gives in the keyboard's layout, and `code` names its place.
     async press(key, code, modifiers = 0) {
       for (const type of ["keyDown", "keyUp"]) {

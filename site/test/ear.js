@@ -88,6 +88,11 @@
       await nextTask();
     },
 
+    // The clock runs on, and the page gets no frames. The recording leaves this time out.
+    stall(milliseconds) {
+      now += milliseconds;
+    },
+
     // As in a phone call, the context's clock stops, and can't be resumed until the call ends.
     beginCall() {
       isDeviceBusy = true;

@@ -99,3 +99,13 @@ test "the game can be played with damaged or full storage" {
   ring_to_the_end(tab)
   expect score(tab) == "1 of 12 done"
 }
+
+test "a save that's cut off opens as a new game, and its text is kept" {
+  cut_off = `{"met":["seven"`
+  tab = open_with_save(cut_off)
+  expect score(tab) == "0 of 12 done" and readings(tab) == new_game_readings
+  tab.type("Treble height", "80")
+  tab.reload()
+  expect tab.value("Treble height") == "80"
+  expect tab.stored(:local, "one-pull-per-bell.unread") == cut_off
+}

@@ -22,3 +22,11 @@ test "hurrying partway through gives the same strokes sooner" {
   expect tab.is_visible("Release the bells")
   expect tab.texts(css(".tallies li")) == ["Treble 4", "Middle 4", "Tenor 7"]
 }
+
+test "Hurry and Mute outlast a change of request, but not a reload" {
+  tab = open_tab("/")
+  for name in ["Hurry", "Mute", "2. Knock, knock"] { tab.click(name) }
+  expect tab.is_checked("Hurry") and tab.is_visible("Unmute")
+  tab.reload()
+  expect not tab.is_checked("Hurry") and tab.is_visible("Mute")
+}

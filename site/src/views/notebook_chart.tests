@@ -1,5 +1,7 @@
-import test_tabs { css, open_tab, wait }
-import ../page_helpers { FakeSpeaker, counts, readings, ring_to_the_end, set_bell, set_wait, waits }
+import test_tabs { BrowserTab, css, open_tab, role, wait }
+import ../page_helpers {
+  FakeSpeaker, counts, open_letter, readings, ring_to_the_end, set_bell, set_wait, status, waits,
+}
 import ../sound/speaker { Speaker }
 
 with test_tabs, Speaker = FakeSpeaker {}
@@ -27,6 +29,27 @@ test "a bell that's caught isn't noted, but one that had already stopped is" {
   wait(12s)
   tab.click("Catch the bells")
   expect counts(tab, "Tenor") == ["7"] and counts(tab, "Middle").is_empty()
+}
+
+fn page_shown(tab: BrowserTab) -> Text { tab.texts(css(".notebook [aria-selected=true]")).join("") }
+
+test "the notebook shows the bell last touched since the letter was opened, or the first that's up" {
+  tab = open_tab("/")
+  open_letter(tab, :steady)
+  expect page_shown(tab) == "Tenor"
+  set_wait(tab, "Middle", 1)
+  expect page_shown(tab) == "Middle"
+  open_letter(tab, :seven)
+  expect page_shown(tab) == "Treble"
+  open_letter(tab, :steady)
+  expect page_shown(tab) == "Tenor"
+
+  // Neither turning the page nor pressing the open letter's tab ends a peal.
+  tab.click("Release the bells")
+  tab.click(role(:tab, "Treble"))
+  expect page_shown(tab) == "Treble" and status(tab) == "Listen…"
+  open_letter(tab, :steady)
+  expect page_shown(tab) == "Treble" and status(tab) == "Listen…"
 }
 
 test "picking a square sets the bell that was last touched" {
