@@ -8,6 +8,8 @@ import ./rules/progress { Progress }
 import ./rules/ringing { Ringing }
 import ./sound/playback
 import ./sound/speaker { Speaker, WebSpeaker }
+import ./state/pealing
+import ./state/switches
 import ./tower
 import ./views/belfry { Belfry }
 import ./views/controls { ReleaseBar, Sliders }
@@ -25,7 +27,7 @@ with Speaker = WebSpeaker {}
 // finishes it.
 claim never uses Speaker.strike except [playback.advance]
 claim never uses Ringing.advance except [playback.advance]
-claim never uses Ringing.finish except [tower.finish]
+claim never uses Ringing.finish except [pealing.finish]
 
 // Nothing saves over the bells that a player has set, except that player's own choice.
 claim never uses Progress.set_plan except [tower.change_plan, tower.keep_borrowed]
@@ -49,9 +51,9 @@ fn press(event: KeyEvent) {
   shortcut = @listener.press(keyboard.in_latin(event), commands) else return
   match shortcut {
     :release => tower.release_or_catch()
-    :finish => tower.finish()
-    :hurry => tower.toggle_hurry()
-    :mute => tower.toggle_mute()
+    :finish => pealing.finish()
+    :hurry => switches.toggle_hurry()
+    :mute => switches.toggle_mute()
     :help => @shows_help = true
   }
 }
@@ -78,7 +80,7 @@ view Page() {
 }
 
 view Masthead() {
-  live mute_label = if tower.is_muted { "Unmute" } else { "Mute" }
+  live mute_label = if switches.is_muted { "Unmute" } else { "Mute" }
 
   <header>
     <h1>"One Pull per Bell"</h1>
@@ -88,8 +90,8 @@ view Masthead() {
       <span class="wide-only">"How it works"</span>
     </button>
     <ShareButton/>
-    <button class="ghost" aria-label={@mute_label} on.click={tower.toggle_mute()}>
-      <Icon name={if tower.is_muted { icons.volume_x } else { icons.volume_2 }}/>
+    <button class="ghost" aria-label={@mute_label} on.click={switches.toggle_mute()}>
+      <Icon name={if switches.is_muted { icons.volume_x } else { icons.volume_2 }}/>
       <span class="wide-only">{@mute_label}</span>
     </button>
   </header>

@@ -1,6 +1,7 @@
 // The pencil marks for the bells as they're now set.
 import ./rules/bells { Bell }
 import ./rules/marks { forecast, place }
+import ./state/save
 import ./tower
 
 // Each bell has live values of its own, so that it's swung again only when its height, its clapper
@@ -8,9 +9,9 @@ import ./tower
 live treble_setting = tower.plan.treble
 live middle_setting = tower.plan.middle
 live tenor_setting = tower.plan.tenor
-live treble = forecast(tower.notebook, :treble, @treble_setting)
-live middle = forecast(tower.notebook, :middle, @middle_setting)
-live tenor = forecast(tower.notebook, :tenor, @tenor_setting)
+live treble = forecast(save.notebook, :treble, @treble_setting)
+live middle = forecast(save.notebook, :middle, @middle_setting)
+live tenor = forecast(save.notebook, :tenor, @tenor_setting)
 
 pub live all_marks = place(@treble, @middle, @tenor, tower.plan)
 

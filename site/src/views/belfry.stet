@@ -1,6 +1,9 @@
 // The picture of the three bells.
 import browser
-import ../rules/bells { Bell }
+import ../rules/bells { Bell, Notch }
+import ../rules/motion { Frame }
+import ../state/pealing
+import ../state/save
 import ../tower
 import ./grips { Grip, Point, grip_at }
 import ./hung_bell { HungBell, Metals, Spark }
@@ -24,13 +27,32 @@ fn point_of(event: PointerEvent, corner: Point) -> Point {
   Point { x: (event.client_x - corner.x) * zoom, y: (event.client_y - corner.y) * zoom }
 }
 
+// Another tab may change the saved plan at any time, but a peal keeps the clappers that it began
+// with.
+fn notch_of(bell: Bell) -> Notch {
+  if pealing.under_way is some(ringing) { return ringing.peal.plan.of(bell).notch }
+  tower.plan.of(bell).notch
+}
+
+// A bell is held, with its clapper tied, until the release and then until its wait is over.
+fn is_held(bell: Bell) -> Bool {
+  ringing = pealing.under_way else return true
+  ringing.elapsed < ringing.peal.plan.start(bell)
+}
+
+// Where a bell and its clapper are now: swinging, or else held ready at their height.
+fn frame_of(bell: Bell) -> Frame {
+  if pealing.under_way is some(ringing) { return ringing.peal.frame(bell, ringing.elapsed) }
+  Frame { angle: F64(tower.plan.of(bell).height), lean: 0, speed: 0 }
+}
+
 pub view Belfry() {
   // What each pointer has hold of, so that two fingers can raise two bells.
   var drags = Map<Int, Drag>()
   var is_over_a_grip = false
 
   fn take_hold(event: PointerEvent) {
-    if event.button != 0 or tower.is_ringing { return }
+    if event.button != 0 or pealing.is_ringing { return }
     corner = corner_of(event)
     grip = grip_at(tower.plan, point_of(event, corner)) else return
     if @drags.any((_, other) => other.grip.bell == grip.bell) { return }
@@ -53,7 +75,7 @@ pub view Belfry() {
 
   // A release, or a change of request, takes the bells out of the player's hands.
   task let_go {
-    restart on tower.is_ringing, tower.request
+    restart on pealing.is_ringing, tower.request
 
     @drags = Map()
   }
@@ -62,7 +84,7 @@ pub view Belfry() {
     viewBox="0 0 {layout.width} {layout.height}"
     role="img"
     aria-label="The belfry"
-    class.can-grip={@is_over_a_grip and not tower.is_ringing}
+    class.can-grip={@is_over_a_grip and not pealing.is_ringing}
     class.gripped={not @drags.is_empty()}
     on.mount={element.on_touchstart(touch => hold_or_scroll(touch), passive: false)}
     on.pointerdown={take_hold(event)}
@@ -71,14 +93,9 @@ pub view Belfry() {
     on.pointercancel={@drags.swap_remove(event.id)}
   >
     <Metals/>
-    <Scenery met={tower.met}/>
+    <Scenery met={save.met}/>
     for bell in Bell.all {
-      <HungBell
-        bell={bell}
-        notch={tower.notch(bell)}
-        frame={tower.frame(bell)}
-        is_held={tower.is_held(bell)}
-      >
+      <HungBell bell={bell} notch={notch_of(bell)} frame={frame_of(bell)} is_held={is_held(bell)}>
         <Sparks bell={bell}/>
       </HungBell>
     }
@@ -86,15 +103,15 @@ pub view Belfry() {
 }
 
 view Sparks(bell: Bell) {
-  live fresh = tower.heard.filter(it => it.bell == bell and tower.elapsed - it.at < spark_life)
+  live fresh = pealing.heard.filter(it => it.bell == bell and pealing.elapsed - it.at < spark_life)
 
-  if tower.is_ringing and tower.latest is some(ringing) {
+  if pealing.under_way is some(ringing) {
     for stroke in @fresh key stroke.at {
       <Spark
-        notch={tower.notch(bell)}
+        notch={notch_of(bell)}
         lean={ringing.peal.frame(bell, stroke.at).lean}
         loudness={stroke.loudness}
-        age={F64(tower.elapsed - stroke.at) / F64(spark_life)}
+        age={F64(pealing.elapsed - stroke.at) / F64(spark_life)}
       />
     }
   }

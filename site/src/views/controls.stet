@@ -1,6 +1,8 @@
 // The sliders under each bell, and the buttons that start and end a peal.
 import icons { Icon }
 import ../rules/bells { Bell, Height, Notch, Wait, height_step, highest, last_notch, longest_wait }
+import ../state/pealing
+import ../state/switches
 import ../tower
 import ../words { seconds }
 import ./slider { Slider }
@@ -98,14 +100,14 @@ pub view ReleaseBar(children: view()) {
   <div class="release-bar">
     <button
       class="release"
-      class.primary={not tower.is_ringing}
-      disabled={not tower.is_ringing and tower.plan.is_all_down()}
+      class.primary={not pealing.is_ringing}
+      disabled={not pealing.is_ringing and tower.plan.is_all_down()}
       on.click={press(event)}
     >
-      <Icon name={if tower.is_ringing { icons.hand } else { icons.bell_ring }}/>
-      if tower.is_ringing { "Catch the bells" } else { "Release the bells" }
+      <Icon name={if pealing.is_ringing { icons.hand } else { icons.bell_ring }}/>
+      if pealing.is_ringing { "Catch the bells" } else { "Release the bells" }
     </button>
-    <button class="finish" disabled={not tower.is_ringing} on.click={tower.finish()}>
+    <button class="finish" disabled={not pealing.is_ringing} on.click={pealing.finish()}>
       "Finish"
     </button>
     children()
@@ -114,8 +116,8 @@ pub view ReleaseBar(children: view()) {
         type="checkbox"
         role="switch"
         data-tip={hurry_tip}
-        checked={tower.is_hurried}
-        on.change={tower.toggle_hurry()}
+        checked={switches.is_hurried}
+        on.change={switches.toggle_hurry()}
       />
       "Hurry"
     </label>

@@ -1,6 +1,7 @@
 // A chart of one bell's settings, which fills in as they're tried.
 import widgets/tabs
 import ../rules/bells { Bell, Height, Notch, Setting, height_step, highest, last_notch }
+import ../state/save
 import ../tower
 import ../words { stroke_count }
 
@@ -71,7 +72,7 @@ view Chart(bell: Bell) {
 
 // Picking a square is a short cut for a pointer. From a keyboard, the sliders do the same.
 view Square(bell: Bell, setting: Setting) {
-  live count = tower.notebook.count(bell, setting)
+  live count = save.notebook.count(bell, setting)
   live is_allowed = setting.height >= tower.lowest
   live name = "{setting.height}°, {bell.clapper_cm(setting.notch)} cm"
 

@@ -3,6 +3,7 @@ import icons { Icon }
 import widgets/tabs
 import ../letters { letter }
 import ../rules/requests { Request }
+import ../state/save
 import ../tower
 import ./steady
 
@@ -12,7 +13,7 @@ const choices: List<Request?> = Request.all.map(request => some(request)) + [non
 fn tab_name(choice: Request?) -> Text {
   request = choice else return "Ring for pleasure"
   title = "{Int(request) + 1}. {letter(request).title}"
-  if tower.met.has(request) { "{title} (done)" } else { title }
+  if save.met.has(request) { "{title} (done)" } else { title }
 }
 
 fn open(choice: Request?) {
@@ -29,7 +30,7 @@ pub view Post() {
   <section class="post" style.--gap-below="{steady.letter_gap}px" aria-label="Village requests">
     <header>
       <h2>"Village requests"</h2>
-      <span class="score">"{tower.met_count} of {Request.all.size} done"</span>
+      <span class="score">"{save.met_count} of {Request.all.size} done"</span>
     </header>
     <tabs.Tabs
       id="requests"
@@ -51,7 +52,7 @@ pub view Post() {
 }
 
 view Seal(choice: Request?) {
-  live is_done = choice is some(request) and tower.met.has(request)
+  live is_done = choice is some(request) and save.met.has(request)
 
   <span class="seal" class.done={@is_done} aria-hidden="true" data-tip={tab_name(choice)}>
     if choice is some(request) { "{Int(request) + 1}" } else { <Icon name={icons.music}/> }
@@ -70,7 +71,7 @@ view RequestLetter(request: Request) {
 view Sheet(request: Request, is_done: Bool) {
   live words = letter(request)
 
-  <article class="letter" class.underneath={is_done != tower.met.has(request)}>
+  <article class="letter" class.underneath={is_done != save.met.has(request)}>
     <h3>
       {@words.title} if is_done { <span class="stamp">"Done"</span> }
     </h3>

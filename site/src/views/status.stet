@@ -1,20 +1,21 @@
 // One sentence on how the peal went, or on what to do next.
 import ../rules/ringing { Ringing }
+import ../state/pealing
 import ../tower
 import ../words { explain, stroke_count }
 
 fn sentence() -> Text {
-  if tower.is_ringing { return "Listen…" }
+  if pealing.is_ringing { return "Listen…" }
   if tower.plan.is_all_down() { return "Raise at least one bell." }
-  ringing = tower.latest else return "Drag a bell, its rope or its clapper, and then release."
+  ringing = pealing.latest else return "Drag a bell, its rope or its clapper, and then release."
   if tower.is_outdated { "Last peal: {outcome(ringing)}" } else { outcome(ringing) }
 }
 
 fn outcome(ringing: Ringing) -> Text {
-  count = stroke_count(tower.heard.size)
-  match tower.verdict {
+  count = stroke_count(pealing.heard.size)
+  match pealing.verdict {
     :met => "Just what was asked for!"
-    :missed(fault) => explain(fault, tower.heard)
+    :missed(fault) => explain(fault, pealing.heard)
     none if ringing.is_over() => "That was {count}."
     none if tower.request is none => "Caught after {count}."
     none => "Caught after {count}. Only a peal that rings to its end is judged."
@@ -22,7 +23,7 @@ fn outcome(ringing: Ringing) -> Text {
 }
 
 pub view Status() {
-  live verdict = if tower.plan.is_all_down() { none } else { tower.verdict }
+  live verdict = if tower.plan.is_all_down() { none } else { pealing.verdict }
 
   <p role="status" class.met={@verdict == :met} class.missed={@verdict is :missed(_)}>
     {sentence()}

@@ -1,7 +1,7 @@
 // Keeps the release button and Finish in one place in the window, whatever a peal does to the page.
 import browser
 import page { Rect }
-import ../tower
+import ../state/pealing
 
 // How far down the page the window's bottom edge is. It's none if the page isn't scrolled, or if
 // the buttons have gone off the top.
@@ -31,7 +31,7 @@ task follow_the_window {
 pub action allow_for_next_letter() {
   restart if running
 
-  before = if tower.is_ringing { buttons() } else { none }
+  before = if pealing.is_ringing { buttons() } else { none }
   @letter_gap = 0.0
   place = before else return
   if not -place.height < place.y < F64(window.inner_height) { return }

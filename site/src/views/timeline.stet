@@ -2,6 +2,7 @@
 import ../pencil
 import ../rules/bells { Bell }
 import ../rules/strokes { Stroke }
+import ../state/pealing
 import ../tower
 import ../words { describe, describe_mark, stroke_count }
 
@@ -12,7 +13,7 @@ const trace_step = 50
 
 // The milliseconds that the timeline covers: the whole peal and every mark, up to the next five
 // seconds.
-live span = max(tower.latest?.peal.length else 15_000, pencil.all_marks.last()?.at else 0)
+live span = max(pealing.latest?.peal.length else 15_000, pencil.all_marks.last()?.at else 0)
     .ceil_div(5000)
   * 5000
 
@@ -26,7 +27,7 @@ fn radius(stroke: Stroke) -> F64 { 1.5 + 1.2 * F64(stroke.loudness).sqrt() }
 
 // The bell's angle so far, with a point for each `trace_step` frames, in milliseconds and degrees.
 fn trace(bell: Bell, points: Size) -> Text {
-  ringing = tower.latest else return ""
+  ringing = pealing.latest else return ""
   List
     .filled_by(points, i => {
       at = i * trace_step
@@ -40,21 +41,21 @@ pub view Timeline() {
     <ul class="tallies">
       for bell in Bell.all {
         <li class="bell-{bell.name}">
-          "{bell.title} " <b>"{tower.heard.count(stroke => stroke.bell == bell)}"</b>
+          "{bell.title} " <b>"{pealing.heard.count(stroke => stroke.bell == bell)}"</b>
         </li>
       }
     </ul>
     <svg
       height={3 * lane_height + 20}
       role="img"
-      aria-label="A timeline of {stroke_count(tower.heard.size)}"
+      aria-label="A timeline of {stroke_count(pealing.heard.size)}"
     >
       <Ruler/>
       for bell in Bell.all { <Trace bell={bell}/> }
       <Marks/>
-      <Strokes heard={tower.heard}/>
-      if tower.verdict is :missed(fault) and fault.culprit() is some(index) {
-        stroke = tower.heard[index]
+      <Strokes heard={pealing.heard}/>
+      if pealing.verdict is :missed(fault) and fault.culprit() is some(index) {
+        stroke = pealing.heard[index]
         <circle
           class="culprit"
           cx={across(stroke.at)}
@@ -62,11 +63,11 @@ pub view Timeline() {
           r={radius(stroke) + 5.0}
         />
       }
-      if tower.is_ringing {
+      if pealing.is_ringing {
         <line
           class="playhead"
-          x1={across(tower.elapsed)}
-          x2={across(tower.elapsed)}
+          x1={across(pealing.elapsed)}
+          x2={across(pealing.elapsed)}
           y2={3 * lane_height}
         />
       }
@@ -85,14 +86,14 @@ pub view Timeline() {
 // What the tooltips say, for a keyboard, a finger or a screen reader.
 pub view StrokeLists() {
   <div class="lists">
-    if tower.latest is none {
+    if pealing.latest is none {
       <p class="empty-note">"Each stroke will be drawn here as you hear it."</p>
     }
     <details class="stroke-list">
       <summary>"List the strokes"</summary>
-      if tower.heard.is_empty() { <p>"Nothing has been heard."</p> }
+      if pealing.heard.is_empty() { <p>"Nothing has been heard."</p> }
       <ol>
-        for i, stroke in tower.heard key i { <li>{describe(i, stroke)}</li> }
+        for i, stroke in pealing.heard key i { <li>{describe(i, stroke)}</li> }
       </ol>
     </details>
     <details class="mark-list">
@@ -116,7 +117,7 @@ view Ruler() {
 }
 
 view Trace(bell: Bell) {
-  live points = tower.elapsed.ceil_div(trace_step)
+  live points = pealing.elapsed.ceil_div(trace_step)
 
   <svg
     class="trace bell-{bell.name}"
