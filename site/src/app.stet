@@ -8,9 +8,10 @@ import ./rules/progress { Progress }
 import ./rules/ringing { Ringing }
 import ./sound/playback
 import ./sound/speaker { Speaker, WebSpeaker }
+import ./state/link_bells
 import ./state/pealing
 import ./state/switches
-import ./tower
+import ./state/tower
 import ./views/belfry { Belfry }
 import ./views/controls { ReleaseBar, Sliders }
 import ./views/help { Help }
@@ -30,7 +31,7 @@ claim never uses Ringing.advance except [playback.advance]
 claim never uses Ringing.finish except [pealing.finish]
 
 // Nothing saves over the bells that a player has set, except that player's own choice.
-claim never uses Progress.set_plan except [tower.change_plan, tower.keep_borrowed]
+claim never uses Progress.set_plan except [tower.change_plan, link_bells.save_as_own]
 
 type Shortcut = release | finish | hurry | mute | help
 

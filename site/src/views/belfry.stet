@@ -2,9 +2,10 @@
 import browser
 import ../rules/bells { Bell, Notch }
 import ../rules/motion { Frame }
+import ../state/desk
 import ../state/pealing
 import ../state/save
-import ../tower
+import ../state/tower
 import ./grips { Grip, Point, grip_at }
 import ./hung_bell { HungBell, Metals, Spark }
 import ./layout
@@ -75,7 +76,7 @@ pub view Belfry() {
 
   // A release, or a change of request, takes the bells out of the player's hands.
   task let_go {
-    restart on pealing.is_ringing, tower.request
+    restart on pealing.is_ringing, desk.request
 
     @drags = Map()
   }

@@ -1,9 +1,10 @@
 // The sliders under each bell, and the buttons that start and end a peal.
 import icons { Icon }
 import ../rules/bells { Bell, Height, Notch, Wait, height_step, highest, last_notch, longest_wait }
+import ../state/desk
 import ../state/pealing
 import ../state/switches
-import ../tower
+import ../state/tower
 import ../words { seconds }
 import ./slider { Slider }
 
@@ -25,7 +26,7 @@ view BellSliders(bell: Bell) {
         class="slider"
         aria-label="{bell.title} height"
         aria-valuetext="{@setting.height} degrees"
-        min={tower.lowest}
+        min={desk.lowest}
         max={highest}
         step={height_step}
         position={@setting.height}
@@ -66,7 +67,7 @@ view WaitSlider(bell: Bell) {
       aria-valuetext="{F64(@wait) / 10.0} seconds"
       min="0"
       max={longest_wait}
-      disabled={not tower.may_wait}
+      disabled={not desk.may_wait}
       position={@wait}
       on.set={tower.set_wait(bell, value)}
     />
@@ -80,7 +81,7 @@ view WaitSlider(bell: Bell) {
 view Nudge(bell: Bell, to: Wait?, children: view(), ...button) {
   <button
     class="nudge"
-    disabled={to is none or not tower.may_wait}
+    disabled={to is none or not desk.may_wait}
     on.click={if to is some(wait) { tower.set_wait(bell, wait) }}
     ...
   >

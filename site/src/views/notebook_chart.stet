@@ -1,8 +1,10 @@
 // A chart of one bell's settings, which fills in as they're tried.
 import widgets/tabs
 import ../rules/bells { Bell, Height, Notch, Setting, height_step, highest, last_notch }
+import ../state/desk
+import ../state/notebook_page
 import ../state/save
-import ../tower
+import ../state/tower
 import ../words { stroke_count }
 
 const cell_width = 22
@@ -19,6 +21,8 @@ fn left(notch: Notch) -> Int { margin + (notch - 1) * cell_width }
 fn top(height: Height) -> Int { (highest - height) / height_step * cell_height }
 
 pub view NotebookChart() {
+  live shown = notebook_page.shown(tower.plan)
+
   <section class="notebook" aria-label="Ringer's notebook">
     <header>
       <h2>"Notebook"</h2>
@@ -26,13 +30,13 @@ pub view NotebookChart() {
         id="notebook"
         aria-label="Bells"
         items={Bell.all}
-        selected={tower.studied}
-        on.select={tower.study(value)}
+        selected={@shown}
+        on.select={notebook_page.turn_to(value)}
       >
         view label(bell) { <span class="name bell-{bell.name}">{bell.title}</span> }
       </tabs.Tabs>
     </header>
-    <tabs.Panel id="notebook"><Chart bell={tower.studied}/></tabs.Panel>
+    <tabs.Panel id="notebook"><Chart bell={@shown}/></tabs.Panel>
     <p>"The strokes that each setting gave. Pick a square to set it."</p>
   </section>
 }
@@ -73,7 +77,7 @@ view Chart(bell: Bell) {
 // Picking a square is a short cut for a pointer. From a keyboard, the sliders do the same.
 view Square(bell: Bell, setting: Setting) {
   live count = save.notebook.count(bell, setting)
-  live is_allowed = setting.height >= tower.lowest
+  live is_allowed = setting.height >= desk.lowest
   live name = "{setting.height}°, {bell.clapper_cm(setting.notch)} cm"
 
   <g

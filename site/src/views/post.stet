@@ -3,8 +3,9 @@ import icons { Icon }
 import widgets/tabs
 import ../letters { letter }
 import ../rules/requests { Request }
+import ../state/desk
+import ../state/link_bells
 import ../state/save
-import ../tower
 import ./steady
 
 // The last tab has no request.
@@ -17,13 +18,13 @@ fn tab_name(choice: Request?) -> Text {
 }
 
 fn open(choice: Request?) {
-  if choice != tower.request { steady.allow_for_next_letter() }
-  tower.choose(choice)
+  if choice != desk.request { steady.allow_for_next_letter() }
+  desk.choose(choice)
 }
 
 fn give_back() {
   steady.allow_for_next_letter()
-  tower.give_back()
+  link_bells.give_back()
 }
 
 pub view Post() {
@@ -36,13 +37,13 @@ pub view Post() {
       id="requests"
       aria-label="Requests"
       items={choices}
-      selected={tower.request}
+      selected={desk.request}
       on.select={open(value)}
     >
       view label(choice) { <Seal choice={choice}/> }
     </tabs.Tabs>
     <tabs.Panel id="requests">
-      if tower.request is some(request) {
+      if desk.request is some(request) {
         <RequestLetter key={request} request={request}/>
       } else {
         <Leisure/>
@@ -82,7 +83,7 @@ view Sheet(request: Request, is_done: Bool) {
     <p class="terms">{@words.terms}</p>
     if not is_done {
       <details><summary>"A hint"</summary><p>{@words.hint}</p></details>
-    } else if tower.next_request is some(next) and next != request {
+    } else if desk.next_request is some(next) and next != request {
       <button class="next" on.click={open(next)}>
         "Next request" <Icon name={icons.arrow_right}/>
       </button>
@@ -98,9 +99,9 @@ view Leisure() {
     <p class="plea">
       "Nobody is counting. Take all three to the top and hear them tumble, or hunt for a rhythm that you like."
     </p>
-    if tower.borrowed is not none {
+    if link_bells.in_use is not none {
       <p class="terms">"These bells came from a link, and aren't saved."</p>
-      <button class="next" on.click={tower.keep_borrowed()}>"Save them in place of mine"</button>
+      <button class="next" on.click={link_bells.save_as_own()}>"Save them in place of mine"</button>
       <button class="next" on.click={give_back()}>"Back to my own bells"</button>
     }
   </article>

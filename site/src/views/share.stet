@@ -4,7 +4,8 @@ import icons { Icon }
 import router
 import widgets/toasts
 import ../rules/link
-import ../tower
+import ../state/link_bells
+import ../state/tower
 
 action copy_link() {
   skip if running
@@ -21,7 +22,7 @@ action copy_link() {
 task open_link {
   text = router.query("bells") else return
   if link.read(text) is some(plan) {
-    tower.borrow(plan)
+    link_bells.receive(plan)
     toasts.show("Someone has set these bells for you. Release them to hear.")
   } else {
     toasts.show("That link's settings couldn't be read.", kind: :warning)

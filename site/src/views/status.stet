@@ -1,7 +1,8 @@
 // One sentence on how the peal went, or on what to do next.
 import ../rules/ringing { Ringing }
+import ../state/desk
 import ../state/pealing
-import ../tower
+import ../state/tower
 import ../words { explain, stroke_count }
 
 fn sentence() -> Text {
@@ -17,7 +18,7 @@ fn outcome(ringing: Ringing) -> Text {
     :met => "Just what was asked for!"
     :missed(fault) => explain(fault, pealing.heard)
     none if ringing.is_over() => "That was {count}."
-    none if tower.request is none => "Caught after {count}."
+    none if desk.request is none => "Caught after {count}."
     none => "Caught after {count}. Only a peal that rings to its end is judged."
   }
 }

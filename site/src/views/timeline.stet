@@ -1,9 +1,9 @@
 // The strokes that have been heard and the pencil marks for those to come, in a lane for each bell.
-import ../pencil
 import ../rules/bells { Bell }
 import ../rules/strokes { Stroke }
 import ../state/pealing
-import ../tower
+import ../state/pencil
+import ../state/tower
 import ../words { describe, describe_mark, stroke_count }
 
 const lane_height = 40

@@ -1,7 +1,7 @@
 // The pencil marks for the bells as they're now set.
-import ./rules/bells { Bell }
-import ./rules/marks { forecast, place }
-import ./state/save
+import ../rules/bells { Bell }
+import ../rules/marks { forecast, place }
+import ./save
 import ./tower
 
 // Each bell has live values of its own, so that it's swung again only when its height, its clapper
