@@ -36,17 +36,12 @@ fn bell_named(word: Str) -> Bell {
   Bell.all.first_where(bell => bell.title.lower_ascii() == word) else panic("“{word}” isn't a bell")
 }
 
-// The bells speak in turn, round and round. The waits go round in the same way.
-fn cycle(
-  count: Int,
-  bells: [Bell],
-  waits: [Int] = [1000],
-  loudness: Loudness = 50,
-) -> List<Stroke> {
+// The bells speak in turn, round and round. The gaps go round in the same way.
+fn cycle(count: Int, bells: [Bell], gaps: [Int] = [1000], loudness: Loudness = 50) -> List<Stroke> {
   var strokes = List<Stroke>(), at = 500
   for i in 0..count {
     strokes.push(Stroke { bell: bells[i % bells.size], at, loudness })
-    at += waits[i % waits.size]
+    at += gaps[i % gaps.size]
   }
 
   strokes
@@ -68,11 +63,11 @@ test "the baker gets the knocks that she asks for" {
   (least, within) = (number(said[0]), milliseconds(said[1]))
   for pairs in 0..10 {
     for bell in Bell.all {
-      expect meets(:knocks, cycle(2 * pairs, [bell], waits: [within, 3000])) == (pairs >= least)
-      expect not meets(:knocks, cycle(2 * pairs, [bell], waits: [within + 1, 3000]))
+      expect meets(:knocks, cycle(2 * pairs, [bell], gaps: [within, 3000])) == (pairs >= least)
+      expect not meets(:knocks, cycle(2 * pairs, [bell], gaps: [within + 1, 3000]))
     }
 
-    expect not meets(:knocks, cycle(2 * pairs, [:treble, :tenor], waits: [within, 3000]))
+    expect not meets(:knocks, cycle(2 * pairs, [:treble, :tenor], gaps: [within, 3000]))
   }
 }
 
@@ -84,15 +79,15 @@ test "the ferryman gets the bell and the beat that he asks for" {
   (least, wanted, leeway) = (number(said[0]), bell_named(said[1]), milliseconds(said[2]))
   for count in 0..30 {
     for bell in Bell.all {
-      expect meets(:steady, cycle(count, [bell], waits: [900, 900 + leeway]))
+      expect meets(:steady, cycle(count, [bell], gaps: [900, 900 + leeway]))
         == (count >= least and bell == wanted)
       if bell != wanted {
         expect not meets(:steady, cycle(count, [wanted, wanted, bell]))
       }
     }
 
-    // Each wait is near its neighbors, but the first is too far from the third.
-    expect not meets(:steady, cycle(count, [wanted], waits: [900, 1000, 901 + leeway, 1000]))
+    // Each gap is near its neighbors, but the first is too far from the third.
+    expect not meets(:steady, cycle(count, [wanted], gaps: [900, 1000, 901 + leeway, 1000]))
   }
 }
 
@@ -138,8 +133,8 @@ test "Miss Pym gets the turns that she asks for" {
   (first, second) = (each(0..3), each(0..3))
   pair = [Bell.all[first], Bell.all[second]]
   for count in 0..30 {
-    expect meets(:duet, cycle(count, pair, waits: [apart])) == (count >= least and first != second)
-    expect not meets(:duet, cycle(count, pair, waits: [apart, apart - 1]))
+    expect meets(:duet, cycle(count, pair, gaps: [apart])) == (count >= least and first != second)
+    expect not meets(:duet, cycle(count, pair, gaps: [apart, apart - 1]))
     expect not meets(:duet, cycle(count, Bell.all))
   }
 
@@ -173,10 +168,10 @@ test "the innkeeper gets the pause that he asks for" {
     :ghost,
     "A silence of _ seconds or more between one stroke and the next. No bell may wait, so every Wait stays at 0.",
   )
-  for wait in [milliseconds(said[0]) - 1, milliseconds(said[0]), 19_000] {
-    is_long = wait >= milliseconds(said[0])
-    expect meets(:ghost, cycle(2, [:tenor], waits: [wait])) == is_long
-    expect meets(:ghost, cycle(4, Bell.all, waits: [300, wait])) == is_long
+  for gap in [milliseconds(said[0]) - 1, milliseconds(said[0]), 19_000] {
+    is_long = gap >= milliseconds(said[0])
+    expect meets(:ghost, cycle(2, [:tenor], gaps: [gap])) == is_long
+    expect meets(:ghost, cycle(4, Bell.all, gaps: [300, gap])) == is_long
   }
 }
 
@@ -185,8 +180,8 @@ test "the couple get the rounds that they ask for" {
   (round, apart) = (said[..3].map(word => bell_named(word)), milliseconds(said[3]))
   order = [Bell.all[each(0..3)], Bell.all[each(0..3)], Bell.all[each(0..3)]].list()
   for count in 0..13 {
-    expect meets(:wedding, cycle(count, order, waits: [apart])) == (count == 6 and order == round)
-    expect not meets(:wedding, cycle(count, order, waits: [apart, apart - 1]))
+    expect meets(:wedding, cycle(count, order, gaps: [apart])) == (count == 6 and order == round)
+    expect not meets(:wedding, cycle(count, order, gaps: [apart, apart - 1]))
   }
 
   expect meets(:wedding, cycle(6, round + order)) == (order == round)
@@ -201,10 +196,10 @@ test "the sisters get the threes and the pauses that they ask for" {
   order = [Bell.all[each(0..3)], Bell.all[each(0..3)], Bell.all[each(0..3)]].list()
   bells = order.flat_map(bell => List.filled(3, bell))
   for count in 0..19 {
-    expect meets(:angelus, cycle(count, bells, waits: [1, 1, pause]))
+    expect meets(:angelus, cycle(count, bells, gaps: [1, 1, pause]))
       == (count == 9 and order == wanted)
-    expect not meets(:angelus, cycle(count, bells, waits: [1, 1, pause, 1, 1, pause - 1]))
-    expect not meets(:angelus, cycle(count, bells, waits: [1, 1, pause - 1, 1, 1, pause]))
+    expect not meets(:angelus, cycle(count, bells, gaps: [1, 1, pause, 1, 1, pause - 1]))
+    expect not meets(:angelus, cycle(count, bells, gaps: [1, 1, pause - 1, 1, 1, pause]))
   }
 }
 
@@ -218,10 +213,10 @@ test "the colonel gets the volleys that he asks for" {
   has_all = Bell.all.all(bell => order.has(bell))
   for bells in [order + Bell.all, Bell.all + order] {
     for count in 0..13 {
-      expect meets(:firing, cycle(count, bells, waits: [1, limit - 1, 800]))
+      expect meets(:firing, cycle(count, bells, gaps: [1, limit - 1, 800]))
         == (count == wanted and has_all)
-      expect not meets(:firing, cycle(count, bells, waits: [1, limit, 800, 1, 1]))
-      expect not meets(:firing, cycle(count, bells, waits: [1, 1, 800, limit, 1]))
+      expect not meets(:firing, cycle(count, bells, gaps: [1, limit, 800, 1, 1]))
+      expect not meets(:firing, cycle(count, bells, gaps: [1, 1, 800, limit, 1]))
     }
   }
 }
@@ -234,13 +229,13 @@ test "the fire warden gets the rounds that she asks for" {
   (round, apart) = (said[..3].map(word => bell_named(word)), milliseconds(said[3]))
   order = [Bell.all[each(0..3)], Bell.all[each(0..3)], Bell.all[each(0..3)]].list()
   for count in 0..19 {
-    expect meets(:back_rounds, cycle(count, order, waits: [apart]))
+    expect meets(:back_rounds, cycle(count, order, gaps: [apart]))
       == (count == 9 and order == round)
   }
 
   expect meets(:back_rounds, cycle(9, round + round + order)) == (order == round)
   for short in 0..8 {
-    waits = List.filled_by(8, i => if i == short { apart - 1 } else { apart })
-    expect not meets(:back_rounds, cycle(9, round, waits: waits))
+    gaps = List.filled_by(8, i => if i == short { apart - 1 } else { apart })
+    expect not meets(:back_rounds, cycle(9, round, gaps: gaps))
   }
 }

@@ -17,15 +17,15 @@ pub fn describe_mark(index: Int, mark: Stroke) -> Text {
 
 pub fn explain(fault: Fault, strokes: [Stroke]) -> Text {
   match fault {
-    :wrong_count(heard, wanted) if heard > wanted =>
-      "That was {stroke_count(heard)}, which is {heard - wanted} too many."
-    :wrong_count(heard, wanted) =>
-      "That was {stroke_count(heard)}, which is {wanted - heard} too few."
-    :too_few(heard, wanted) => "That was {stroke_count(heard)}, and it takes at least {wanted}."
-    :wrong_share(bell, heard, wanted) =>
-      "The {bell.title} gave {stroke_count(heard)}, and not {wanted}."
-    :too_few_doubles(heard, wanted) =>
-      "That was {heard.with_noun("double knock", "double knocks")}, and it takes {wanted}."
+    :wrong_count(struck, wanted) if struck > wanted =>
+      "That was {stroke_count(struck)}, which is {struck - wanted} too many."
+    :wrong_count(struck, wanted) =>
+      "That was {stroke_count(struck)}, which is {wanted - struck} too few."
+    :too_few(struck, wanted) => "That was {stroke_count(struck)}, and it takes at least {wanted}."
+    :wrong_share(bell, struck, wanted) =>
+      "The {bell.title} gave {stroke_count(struck)}, and not {wanted}."
+    :too_few_doubles(struck, wanted) =>
+      "That was {struck.with_noun("double knock", "double knocks")}, and it takes {wanted}."
     :out_of_turn(i) => "The {strokes[i].bell.title} spoke out of turn, at stroke {i + 1}."
     :clash(i) =>
       "Strokes {i} and {i + 1} clashed, only {seconds(strokes[i].at - strokes[i - 1].at)} apart."

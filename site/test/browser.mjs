@@ -123,8 +123,8 @@ async function openTab(send, url) {
     },
 
     // Closes the tab, and returns all the sound that it made.
-    async finish() {
-      const { rate, left, right } = await run(() => ear.finish());
+    async endRecording() {
+      const { rate, left, right } = await run(() => ear.endRecording());
       await send("Target.disposeBrowserContext", { browserContextId });
       return { rate, left: decode(left), right: decode(right) };
     },

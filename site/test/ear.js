@@ -61,7 +61,7 @@
       return start;
     }
 
-    finish() {
+    renderToEnd() {
       this.#proceed();
       return this.#rendering;
     }
@@ -105,9 +105,9 @@
       if (resumes) context.setSuspended(false);
     },
 
-    // Ends the recording. Each channel is 32-bit floats in base64, from when the page was opened.
-    async finish() {
-      const buffer = await context?.finish();
+    // Each channel is 32-bit floats in base64, from when the page was opened.
+    async endRecording() {
+      const buffer = await context?.renderToEnd();
       const [left, right] = [0, 1].map((channel) => {
         const wave = new Float32Array(played.length * frameSamples);
         for (const [frame, start] of played.entries()) {

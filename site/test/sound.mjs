@@ -28,7 +28,7 @@ async function ring(plan, milliseconds, ...firstClicks) {
   const tab = await open(plan);
   for (const label of [...firstClicks, "Release the bells"]) await tab.click(label);
   await tab.wait(milliseconds);
-  return { strokes: await drawn(tab), sound: await tab.finish() };
+  return { strokes: await drawn(tab), sound: await tab.endRecording() };
 }
 
 // There's one blow for each stroke and no other, from the same bell. They all follow their strokes
@@ -145,7 +145,7 @@ test("muting stops a note that's ringing, and the strokes after unmuting are hea
   await tab.wait(1200);
   await tab.click("Unmute");
   await tab.wait(2000);
-  const [strokes, sound] = [await drawn(tab), await tab.finish()];
+  const [strokes, sound] = [await drawn(tab), await tab.endRecording()];
   assert.deepEqual(strokes.map((it) => Math.round(it.at)), [2529, 3403, 4462, 5612]);
   assert(peak(part(sound, 2700, 2800)) > 0.05 && peak(part(sound, 3000, 4000)) < 1e-6);
 
@@ -162,7 +162,7 @@ test("no blow sounds after the bells are caught", async () => {
   await tab.wait(4000);
   const strokes = await drawn(tab);
   assert.equal(strokes.length, 3);
-  assertSounded(await tab.finish(), strokes);
+  assertSounded(await tab.endRecording(), strokes);
 });
 
 test("the strokes that Finish skips never sound, then or in the next peal", async () => {
@@ -176,7 +176,7 @@ test("the strokes that Finish skips never sound, then or in the next peal", asyn
   await tab.click("Release the bells");
   await tab.wait(4000);
 
-  const [next, sound] = [await drawn(tab), await tab.finish()];
+  const [next, sound] = [await drawn(tab), await tab.endRecording()];
   assert.equal(next.length, 6);
   assertSounded(part(sound, 0, 6400), sounded);
   assertSounded(part(sound, 6400), next);
@@ -195,7 +195,7 @@ test("nothing that a phone call silenced sounds at the next release", async () =
     await tab.click("Release the bells");
     await tab.wait(4000);
 
-    const [strokes, sound] = [await drawn(tab), part(await tab.finish(), 6400)];
+    const [strokes, sound] = [await drawn(tab), part(await tab.endRecording(), 6400)];
     assert.equal(strokes.length, 2);
     assert.equal(peak(part(sound, 0, 2500)), 0);
     assertSounded(sound, strokes);
@@ -211,7 +211,7 @@ test("when a call ends partway through a peal, only the strokes after it sound",
   await tab.wait(2000);
   const strokes = await drawn(tab);
   assert.equal(strokes.length, 4);
-  assertSounded(await tab.finish(), strokes.slice(2));
+  assertSounded(await tab.endRecording(), strokes.slice(2));
 });
 
 test("a stroke that a phone call cut off doesn't sound when the call ends", async () => {
@@ -222,7 +222,7 @@ test("a stroke that a phone call cut off doesn't sound when the call ends", asyn
   await tab.wait(9600);
   await tab.run(() => ear.endCall({ resumes: true }));
   await tab.wait(1000);
-  assert.deepEqual(blows(await tab.finish()), []);
+  assert.deepEqual(blows(await tab.endRecording()), []);
 });
 
 test("whenever a call comes, all is silent after it until a clapper next strikes", async () => {
@@ -239,7 +239,7 @@ test("whenever a call comes, all is silent after it until a clapper next strikes
 
     const end = callAt + 1280;
     const later = (await drawn(tab)).slice(missed).map((it) => ({ ...it, at: it.at - end }));
-    const sound = part(await tab.finish(), end);
+    const sound = part(await tab.endRecording(), end);
     const quiet = part(sound, 0, Math.floor(later[0]?.at ?? Infinity));
     assert.equal(peak(quiet), 0, `a call at ${callAt} ms left some sound behind`);
     if (later.length > 0) assertSounded(sound, later);
@@ -254,5 +254,5 @@ test("a phone call doesn't unmute the bells", async () => {
   await tab.run(() => ear.endCall({ resumes: true }));
   await tab.wait(3000);
   assert.equal((await drawn(tab)).length, 2);
-  assert(peak(await tab.finish()) < 1e-6);
+  assert(peak(await tab.endRecording()) < 1e-6);
 });

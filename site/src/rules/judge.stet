@@ -1,6 +1,6 @@
 // Judges a request from a peal's strokes and nothing else, and says what was wrong.
 import ./bells { Bell }
-import ./requests { Request, is_met, is_second_knock, never_clash, wait_before }
+import ./requests { Request, gap_before, is_met, is_second_knock, never_clash }
 import ./strokes { Loudness, Stroke }
 
 pub type Verdict = met | missed(Fault)
@@ -8,10 +8,10 @@ pub type Verdict = met | missed(Fault)
 // An `index` is the place in the sequence of the first stroke that was at fault. Times are in
 // milliseconds.
 pub type Fault =
-  | wrong_count(heard: Int, wanted: Int)
-  | too_few(heard: Int, wanted: Int)
-  | wrong_share(bell: Bell, heard: Int, wanted: Int)
-  | too_few_doubles(heard: Int, wanted: Int)
+  | wrong_count(struck: Int, wanted: Int)
+  | too_few(struck: Int, wanted: Int)
+  | wrong_share(bell: Bell, struck: Int, wanted: Int)
+  | too_few_doubles(struck: Int, wanted: Int)
   | out_of_turn(index: Size)
   | clash(index: Size)
   | too_loud(index: Size, limit: Loudness)
@@ -32,14 +32,14 @@ pub fn Fault.culprit(self) -> Size? {
 // Whether a fault's counts, and the stroke that it blames, are really in these strokes.
 spec fn is_fair(fault: Fault, strokes: [Stroke]) -> Bool {
   match fault {
-    :wrong_count(heard, wanted) => heard == strokes.size and heard != wanted
-    :too_few(heard, wanted) => heard == strokes.size and heard < wanted
-    :wrong_share(bell, heard, wanted) =>
-      heard == strokes.count(it => it.bell == bell) and heard != wanted
+    :wrong_count(struck, wanted) => struck == strokes.size and struck != wanted
+    :too_few(struck, wanted) => struck == strokes.size and struck < wanted
+    :wrong_share(bell, struck, wanted) =>
+      struck == strokes.count(it => it.bell == bell) and struck != wanted
     :out_of_turn(i) => i < strokes.size
-    :clash(i) => 1 <= i < strokes.size and wait_before(strokes, i) < 100
+    :clash(i) => 1 <= i < strokes.size and gap_before(strokes, i) < 100
     :too_loud(i, limit) => i < strokes.size and strokes[i].loudness > limit
-    :too_soon(i, least) => 1 <= i < strokes.size and wait_before(strokes, i) < least
+    :too_soon(i, least) => 1 <= i < strokes.size and gap_before(strokes, i) < least
     :twice_in_volley(i) => i < strokes.size
       and any other in i - i % 3..i { strokes[other].bell == strokes[i].bell }
     :slow_volley(i, limit) =>
@@ -54,7 +54,7 @@ pub fn judge(request: Request, strokes: [Stroke]) -> Verdict {
   // Only the request for silence is ever thanked for silence.
   claim if strokes.is_empty() { (result == :met) == (request == :hush) }
 
-  // A stroke that's blamed is one that was heard, and what's said of it is so.
+  // A stroke that's blamed is one of these, and what's said of it is so.
   claim if result is :missed(fault) { is_fair(fault, strokes) }
 
   check(request, strokes) catch fault { return :missed(fault) }
@@ -68,7 +68,7 @@ fn check(request: Request, strokes: [Stroke]) {
     :steady => {
       need_order(strokes, [:tenor])
       need_at_least(strokes, 8)
-      need_even_waits(strokes, 300)
+      need_even_gaps(strokes, 300)
     }
     :hush => need_exactly(strokes, 0)
     :duet => {
@@ -121,8 +121,8 @@ fn need_at_least(strokes: [Stroke], wanted: Int) {
 }
 
 fn need_share(strokes: [Stroke], bell: Bell, wanted: Int) {
-  heard = strokes.count(it => it.bell == bell)
-  if heard != wanted { fail Fault.wrong_share(bell, heard, wanted) }
+  struck = strokes.count(it => it.bell == bell)
+  if struck != wanted { fail Fault.wrong_share(bell, struck, wanted) }
 }
 
 fn need_doubles(strokes: [Stroke], wanted: Int, within: Int) {
@@ -154,7 +154,7 @@ fn need_turns(strokes: [Stroke]) {
 }
 
 fn need_no_clash(strokes: [Stroke]) {
-  if waits(strokes).find_where(wait => wait < 100) is some(i) { fail Fault.clash(i + 1) }
+  if gaps(strokes).find_where(gap => gap < 100) is some(i) { fail Fault.clash(i + 1) }
 }
 
 fn need_gap_before(strokes: [Stroke], i: Size, least: Int) {
@@ -173,17 +173,17 @@ fn need_soft(strokes: [Stroke], limit: Loudness) {
   if strokes.find_where(it => it.loudness > limit) is some(i) { fail Fault.too_loud(i, limit) }
 }
 
-fn need_even_waits(strokes: [Stroke], leeway: Int) {
-  (some(shortest), some(longest)) = (waits(strokes).min(), waits(strokes).max()) else return
+fn need_even_gaps(strokes: [Stroke], leeway: Int) {
+  (some(shortest), some(longest)) = (gaps(strokes).min(), gaps(strokes).max()) else return
   if longest - shortest > leeway { fail Fault.uneven(shortest, longest) }
 }
 
 fn need_pause(strokes: [Stroke], wanted: Int) {
-  longest = waits(strokes).max() else fail Fault.no_pause(none)
+  longest = gaps(strokes).max() else fail Fault.no_pause(none)
   if longest < wanted { fail Fault.no_pause(longest) }
 }
 
 // The time from each stroke to the next.
-fn waits(strokes: [Stroke]) -> List<Int> {
+fn gaps(strokes: [Stroke]) -> List<Int> {
   List.filled_by(max(strokes.size - 1, 0), i => strokes[i + 1].at - strokes[i].at)
 }

@@ -1,4 +1,4 @@
-// How many strokes each setting gave, for the settings that the player has heard.
+// How many strokes each setting gave, for the settings that the player has rung to their end.
 import json { Json }
 import ./bells { Bell, Setting }
 import ./ringing { Ringing }
@@ -25,7 +25,7 @@ pub fn Notebook.record(edit self, ringing: Ringing) {
   for bell in Bell.all {
     setting = ringing.peal.plan.of(bell)
     if setting.height > 0 and ringing.peal.end(bell) <= ringing.elapsed {
-      @counts[key(bell, setting)] = ringing.heard().count(stroke => stroke.bell == bell)
+      @counts[key(bell, setting)] = ringing.struck().count(stroke => stroke.bell == bell)
     }
   }
 }

@@ -87,7 +87,7 @@ pub fn verdict(request: Request, ringing: Ringing) -> Verdict? {
   claim (result == :met) == satisfies(request, ringing)
 
   if not ringing.is_over() or not request.allows(ringing.peal.plan) { return none }
-  judge(request, ringing.heard())
+  judge(request, ringing.struck())
 }
 
 fn key(request: Request?) -> Str { request?.name else "free" }

@@ -5,10 +5,10 @@ test "no request is met by the bells that it opens with" (request: Request) {
   expect verdict(request, played(Progress().plan(request))) is :missed(_)
 }
 
-test "a peal that's cut short earns nothing, even with just seven strokes heard" {
+test "a peal that's cut short earns nothing, even with just seven strokes so far" {
   var progress = Progress()
   ringing = played(progress.plan(:seven), milliseconds: 3500)
-  expect ringing.heard().size == 7 and verdict(:seven, ringing) is none
+  expect ringing.struck().size == 7 and verdict(:seven, ringing) is none
   progress.record(:seven, ringing)
   expect progress.met.is_empty()
 }
@@ -47,7 +47,7 @@ test "the ghost's silence earns nothing if any one bell waited" {
   plan.set_wait(bell, tenths)
   ringing = played(plan)
   progress.record(:ghost, ringing)
-  expect judge(:ghost, ringing.heard()) == :met and progress.met.has(:ghost) == (tenths == 0)
+  expect judge(:ghost, ringing.struck()) == :met and progress.met.has(:ghost) == (tenths == 0)
 }
 
 test "only the ghost's bells lose the waits that were saved" (request: Request?) {

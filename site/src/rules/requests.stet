@@ -33,11 +33,11 @@ pub fn Request.allows(self, plan: Plan) -> Bool {
 }
 
 // The milliseconds between a stroke and the one before it.
-pub spec fn wait_before(strokes: [Stroke], i: Int) -> Int { strokes[i].at - strokes[i - 1].at }
+pub spec fn gap_before(strokes: [Stroke], i: Int) -> Int { strokes[i].at - strokes[i - 1].at }
 
 // Strokes that are less than a tenth of a second apart are heard as a clash, and not as turns.
 pub spec fn never_clash(strokes: [Stroke]) -> Bool {
-  every i in 1..strokes.size { wait_before(strokes, i) >= 100 }
+  every i in 1..strokes.size { gap_before(strokes, i) >= 100 }
 }
 
 pub spec fn is_second_knock(strokes: [Stroke], i: Int) -> Bool {
@@ -59,7 +59,7 @@ pub spec fn is_met(request: Request, strokes: [Stroke]) -> Bool {
     :steady => strokes.size >= 8
       and strokes.all(it => it.bell == :tenor)
       and every i in 1..strokes.size {
-        every j in 1..strokes.size { wait_before(strokes, i) - wait_before(strokes, j) <= 300 }
+        every j in 1..strokes.size { gap_before(strokes, i) - gap_before(strokes, j) <= 300 }
       }
     :hush => strokes.size == 0
     :duet => strokes.size >= 6
@@ -68,17 +68,17 @@ pub spec fn is_met(request: Request, strokes: [Stroke]) -> Bool {
       and (every i in 2..strokes.size { strokes[i].bell == strokes[i - 2].bell })
     :noon => every bell: Bell { strokes.count(it => it.bell == bell) == 4 }
     :gentle => strokes.size >= 6 and strokes.all(it => it.loudness <= 20)
-    :ghost => any i in 1..strokes.size { wait_before(strokes, i) >= 5000 }
+    :ghost => any i in 1..strokes.size { gap_before(strokes, i) >= 5000 }
     :wedding => strokes.size == 6
       and never_clash(strokes)
       and every i in 0..6 { Int(strokes[i].bell) == i % 3 }
     :angelus => strokes.size == 9
       and (every i in 0..9 { Int(strokes[i].bell) == i / 3 })
-      and wait_before(strokes, 3) >= 1500
-      and wait_before(strokes, 6) >= 1500
+      and gap_before(strokes, 3) >= 1500
+      and gap_before(strokes, 6) >= 1500
     :firing => strokes.size == 6 and is_volley(strokes, 0) and is_volley(strokes, 3)
     :back_rounds => strokes.size == 9
       and (every i in 0..9 { Int(strokes[i].bell) == 2 - i % 3 })
-      and every i in 1..9 { wait_before(strokes, i) >= 200 }
+      and every i in 1..9 { gap_before(strokes, i) >= 200 }
   }
 }

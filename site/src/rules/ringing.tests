@@ -26,6 +26,6 @@ test "finishing at any moment leaves a peal as playing it out does" (plan: Plan,
   var played = copy finished
   _ = played.advance(longest_peal)
   finished.finish()
-  expect finished.elapsed == played.elapsed and finished.heard() == played.heard()
+  expect finished.elapsed == played.elapsed and finished.struck() == played.struck()
   expect finished.advance(longest_peal).is_empty()
 }

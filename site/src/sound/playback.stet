@@ -14,7 +14,7 @@ pub fn advance(edit ringing: Ringing, milliseconds: Size, pace: Pace) {
   // The speaker gets just the strokes that have newly passed, in order, each with its own bell and
   // loudness.
   claim Speaker.strike.calls.map(call => (call.args.bell, call.args.loudness))
-    == ringing.heard()[(old ringing).heard().size..].map(stroke => (stroke.bell, stroke.loudness))
+    == ringing.struck()[(old ringing).struck().size..].map(stroke => (stroke.bell, stroke.loudness))
   claim ringing.elapsed == min(old ringing.elapsed + milliseconds, ringing.peal.length)
   claim identical(ringing.peal, old ringing.peal)
 

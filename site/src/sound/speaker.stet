@@ -63,7 +63,7 @@ task drop_cut_off_notes {
 fn Studio.new(context: AudioContext) -> Studio {
   output = GainNode(context)
   output.connect(context.destination)
-  Studio { context, notes: Bell.all.map(recording), room: Room(context, output), output }
+  Studio { context, notes: Bell.all.map(synthesize), room: Room(context, output), output }
 }
 
 fn Studio.empty_room(edit self) {
@@ -86,7 +86,7 @@ fn Room.new(context: AudioContext, output: GainNode) -> Room {
   Room { mix, limiter }
 }
 
-fn recording(bell: Bell) -> AudioBuffer {
+fn synthesize(bell: Bell) -> AudioBuffer {
   samples = voice.note(bell)
   buffer = AudioBuffer(length: samples.size, sample_rate: voice.sample_rate)
   buffer.copy_to_channel(samples, 0)

@@ -28,7 +28,7 @@ pub live is_ringing = release.running
 pub live under_way = if @is_ringing { @latest } else { none }
 
 pub live elapsed: Size = @latest?.elapsed else 0
-pub live heard: List<Stroke> = if @latest is some(ringing) { ringing.heard() } else { [] }
+pub live struck: List<Stroke> = if @latest is some(ringing) { ringing.struck() } else { [] }
 pub live verdict = progress.verdict(try @rung_for, try @latest)
 
 pub action release(plan: Plan, request: Request?) {

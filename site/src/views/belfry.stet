@@ -104,7 +104,7 @@ pub view Belfry() {
 }
 
 view Sparks(bell: Bell) {
-  live fresh = pealing.heard.filter(it => it.bell == bell and pealing.elapsed - it.at < spark_life)
+  live fresh = pealing.struck.filter(it => it.bell == bell and pealing.elapsed - it.at < spark_life)
 
   if pealing.under_way is some(ringing) {
     for stroke in @fresh key stroke.at {

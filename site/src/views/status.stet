@@ -13,10 +13,10 @@ fn sentence() -> Text {
 }
 
 fn outcome(ringing: Ringing) -> Text {
-  count = stroke_count(pealing.heard.size)
+  count = stroke_count(pealing.struck.size)
   match pealing.verdict {
     :met => "Just what was asked for!"
-    :missed(fault) => explain(fault, pealing.heard)
+    :missed(fault) => explain(fault, pealing.struck)
     none if ringing.is_over() => "That was {count}."
     none if desk.request is none => "Caught after {count}."
     none => "Caught after {count}. Only a peal that rings to its end is judged."

@@ -1,4 +1,4 @@
-// The strokes that have been heard and the pencil marks for those to come, in a lane for each bell.
+// The strokes so far and the pencil marks for those to come, in a lane for each bell.
 import ../rules/bells { Bell }
 import ../rules/strokes { Stroke }
 import ../state/pealing
@@ -41,21 +41,21 @@ pub view Timeline() {
     <ul class="tallies">
       for bell in Bell.all {
         <li class="bell-{bell.name}">
-          "{bell.title} " <b>"{pealing.heard.count(stroke => stroke.bell == bell)}"</b>
+          "{bell.title} " <b>"{pealing.struck.count(stroke => stroke.bell == bell)}"</b>
         </li>
       }
     </ul>
     <svg
       height={3 * lane_height + 20}
       role="img"
-      aria-label="A timeline of {stroke_count(pealing.heard.size)}"
+      aria-label="A timeline of {stroke_count(pealing.struck.size)}"
     >
       <Ruler/>
       for bell in Bell.all { <Trace bell={bell}/> }
       <Marks/>
-      <Strokes heard={pealing.heard}/>
+      <Strokes strokes={pealing.struck}/>
       if pealing.verdict is :missed(fault) and fault.culprit() is some(index) {
-        stroke = pealing.heard[index]
+        stroke = pealing.struck[index]
         <circle
           class="culprit"
           cx={across(stroke.at)}
@@ -91,9 +91,9 @@ pub view StrokeLists() {
     }
     <details class="stroke-list">
       <summary>"List the strokes"</summary>
-      if pealing.heard.is_empty() { <p>"Nothing has been heard."</p> }
+      if pealing.struck.is_empty() { <p>"Nothing has been heard."</p> }
       <ol>
-        for i, stroke in pealing.heard key i { <li>{describe(i, stroke)}</li> }
+        for i, stroke in pealing.struck key i { <li>{describe(i, stroke)}</li> }
       </ol>
     </details>
     <details class="mark-list">
@@ -143,10 +143,10 @@ view Marks() {
   }
 }
 
-view Strokes(heard: [Stroke]) {
+view Strokes(strokes: [Stroke]) {
   // A thread runs from each stroke to the next, to show the order in which the bells spoke.
-  for i in 1..heard.size {
-    (from, to) = (heard[i - 1], heard[i])
+  for i in 1..strokes.size {
+    (from, to) = (strokes[i - 1], strokes[i])
     <line
       class="thread"
       x1={across(from.at)}
@@ -155,7 +155,7 @@ view Strokes(heard: [Stroke]) {
       y2={lane_middle(to.bell)}
     />
   }
-  for i, stroke in heard key i {
+  for i, stroke in strokes key i {
     <circle
       class="stroke bell-{stroke.bell.name}"
       cx={across(stroke.at)}
