@@ -132,6 +132,48 @@ test "the gap below a shorter letter lasts until another is opened" {
   expect places(tab) == alone and alone != before
 }
 
+// The room that's left empty below a letter for pleasure, in either layout.
+fn gap_below_letter(tab: BrowserTab) -> F64 {
+  (sheet, place) = (tab.bounding_box(css(".letter")), tab.bounding_box(css(".post-place")))
+  place.y + place.height - sheet.y - sheet.height
+}
+
+fn end_a_peal_with_a_shorter_letter(tab: BrowserTab) {
+  for name in ["10. The Angelus", "Release the bells", "Ring for pleasure"] { tab.click(name) }
+}
+
+test "giving back a link's bells closes the gap, and saving them doesn't" {
+  tab = open_window(390, 844)
+  tab.visit("/?bells=60.1-0.1-50.12")
+  end_a_peal_with_a_shorter_letter(tab)
+  gap = gap_below_letter(tab)
+  expect gap > 1.0
+  (button, left) = each(("Back to my own bells", 0.0), ("Save them in place of mine", gap))
+  tab.click(button)
+  expect gap_below_letter(tab) == left
+}
+
+// This fails if app.css and steady.css come to disagree about the width.
+test "the gap shows just at the widths where the letter is above the buttons" {
+  tab = open_window(390, 844)
+  end_a_peal_with_a_shorter_letter(tab)
+  for (width, is_above) in [(1080, true), (1081, false)] {
+    tab.resize(width, 844)
+    expect (tab.bounding_box(css(".post")).x == tab.bounding_box(css(".tower")).x) == is_above
+    expect (gap_below_letter(tab) > 0.0) == is_above
+  }
+}
+
+test "the buttons hold still when an arrow key opens the letter that ends a peal" {
+  tab = open_window(390, 844)
+  for name in ["9. Wedding rounds", "Release the bells"] { tab.click(name) }
+  tab.focus("9. Wedding rounds")
+  scroll_to(tab, css(".release"), each(100.0, 700.0))
+  before = places(tab)
+  tab.press(each("left", "right", "end"))
+  expect places(tab) == before and tab.is_visible("Release the bells")
+}
+
 type Ending = rung_out | finished | caught | changed | other_request
 
 // None of these moves the pointer or the focus, which might scroll the page.
