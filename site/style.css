@@ -15,18 +15,6 @@
 
 html, body { background: var(--night); color: var(--cream) }
 
-/* A scroll bar that came and went with an open list of strokes would shift the buttons. */
-@media (min-width: 1081px) {
-  html { scrollbar-gutter: stable }
-}
-
-@media (max-width: 1080px) {
-  html:not(:has(:modal)) { overflow-y: scroll }
-}
-
-/* While views/steady.stet holds the buttons still, the browser mustn't scroll to hold something else. */
-html:has(.prop) { overflow-anchor: none }
-
 h2 { font-family: var(--font-heading); letter-spacing: 0 }
 
 /* Each bell has one color, on its rope, its sliders and its strokes. */

@@ -6,6 +6,8 @@ h1 { margin: 0; font-size: 1.7rem; font-weight: 500; white-space: nowrap }
 .post-place { grid-area: post }
 .tower { grid-area: tower; display: grid; grid-template-columns: minmax(0, 1fr); align-self: start; background: var(--panel); border: 1px solid var(--rule); border-radius: 14px; overflow: hidden }
 
+/* Here the letter moves above the buttons. views/steady.css has to switch at this same width to hold
+   them still, and post.css and controls.css use it too. */
 @media (max-width: 1080px) {
   main { grid-template: "header" "post" "tower" "notebook" / minmax(0, 1fr); gap: 14px; padding: 10px }
   h1 { flex: 1; font-size: 1.45rem }

@@ -19,7 +19,7 @@ import ./views/notebook_chart { NotebookChart }
 import ./views/post { Post }
 import ./views/share { ShareButton }
 import ./views/status { Status }
-import ./views/steady { Prop }
+import ./views/steady { LetterGap, SpareRoom }
 import ./views/timeline { StrokeLists, Timeline }
 
 with Speaker = WebSpeaker {}
@@ -62,7 +62,7 @@ fn press(event: KeyEvent) {
 view Page() {
   <main class="dark" on.keydown={press(event)}>
     <Masthead/>
-    <div class="post-place"><Post/></div>
+    <div class="post-place"><Post/><LetterGap/></div>
     <div class="tower">
       <Belfry/>
       <Sliders/>
@@ -74,7 +74,7 @@ view Page() {
     if @shows_help {
       <Help on.close={@shows_help = false}><shortcuts.Sheet commands={commands}/></Help>
     }
-    <Prop/>
+    <SpareRoom/>
     <Tooltips/>
     <ToastList/>
   </main>

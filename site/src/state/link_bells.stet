@@ -10,9 +10,13 @@ var remembered: Plan? = none
 // The same bells, but only while the last tab is open.
 pub live in_use = if desk.request is none { @remembered } else { none }
 
+// Whether the player has gone back to their own bells, without saving the link's.
+pub var is_given_back = false
+
 pub fn receive(plan: Plan) {
   desk.choose(none)
   @remembered = plan
+  @is_given_back = false
 }
 
 pub fn change(plan: Plan) { @remembered = plan }
@@ -25,4 +29,5 @@ pub fn save_as_own() {
 pub fn give_back() {
   pealing.catch_bells()
   @remembered = none
+  @is_given_back = true
 }

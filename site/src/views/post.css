@@ -33,8 +33,3 @@ summary { padding: 0; min-height: 0; color: #7c3320; cursor: pointer }
 @media (520px <= width <= 1080px) {
   .post :global([role=tablist]) { grid-template-columns: repeat(13, 1fr) }
 }
-
-/* Here the post is above the buttons, which views/steady.stet holds still. */
-@media (max-width: 1080px) {
-  .post { padding-bottom: var(--gap-below) }
-}

@@ -6,7 +6,6 @@ import ../rules/requests { Request }
 import ../state/desk
 import ../state/link_bells
 import ../state/save
-import ./steady
 
 // The last tab has no request.
 const choices: List<Request?> = Request.all.map(request => some(request)) + [none]
@@ -17,18 +16,8 @@ fn tab_name(choice: Request?) -> Text {
   if save.met.has(request) { "{title} (done)" } else { title }
 }
 
-fn open(choice: Request?) {
-  if choice != desk.request { steady.allow_for_next_letter() }
-  desk.choose(choice)
-}
-
-fn give_back() {
-  steady.allow_for_next_letter()
-  link_bells.give_back()
-}
-
 pub view Post() {
-  <section class="post" style.--gap-below="{steady.letter_gap}px" aria-label="Village requests">
+  <section class="post" aria-label="Village requests">
     <header>
       <h2>"Village requests"</h2>
       <span class="score">"{save.met_count} of {Request.all.size} done"</span>
@@ -38,7 +27,7 @@ pub view Post() {
       aria-label="Requests"
       items={choices}
       selected={desk.request}
-      on.select={open(value)}
+      on.select={desk.choose(value)}
     >
       view label(choice) { <Seal choice={choice}/> }
     </tabs.Tabs>
@@ -84,7 +73,7 @@ view Sheet(request: Request, is_done: Bool) {
     if not is_done {
       <details><summary>"A hint"</summary><p>{@words.hint}</p></details>
     } else if desk.next_request is some(next) and next != request {
-      <button class="next" on.click={open(next)}>
+      <button class="next" on.click={desk.choose(next)}>
         "Next request" <Icon name={icons.arrow_right}/>
       </button>
     } else {
@@ -102,7 +91,7 @@ view Leisure() {
     if link_bells.in_use is not none {
       <p class="terms">"These bells came from a link, and aren't saved."</p>
       <button class="next" on.click={link_bells.save_as_own()}>"Save them in place of mine"</button>
-      <button class="next" on.click={give_back()}>"Back to my own bells"</button>
+      <button class="next" on.click={link_bells.give_back()}>"Back to my own bells"</button>
     }
   </article>
 }
