@@ -5,12 +5,13 @@ import ./page_helpers {
   saved, scroll_to, scrolled, set_plan, set_solution, status, waits,
 }
 import ./picture_helpers {
-  Spot, Spot, Spot, belfry, high_wall, low_wall, move_finger, point_at, put_finger, take_hold_of,
-  tenor_ball, tenor_body, tenor_rope, treble_rope,
+  belfry, high_wall, low_wall, move_finger, moved, point_at, put_finger, take_hold_of, tenor_ball,
+  tenor_body, tenor_rope, treble_rope,
 }
 import ./rules/bells { Bell }
 import ./sound/speaker { Speaker }
-import ./views/grips { Point, grip_at }
+import ./views/grips { grip_at }
+import ./views/layout { PicturePoint }
 
 with test_tabs, Speaker = FakeSpeaker {}
 
@@ -134,13 +135,13 @@ test "an interrupted touch sets nothing, and the keyboard and the mouse work aft
 fn zoom(tab: BrowserTab) -> F64 { tab.bounding_box(belfry).width / 960.0 }
 
 // The distance is in pixels. The finger stays down.
-fn slide_on_picture(tab: BrowserTab, from: Spot, down: F64) {
+fn slide_on_picture(tab: BrowserTab, from: PicturePoint, down: F64) {
   box = tab.bounding_box(belfry)
   put_finger(tab, from)
   slide(tab, box.x + from.x * zoom(tab), box.y + from.y * zoom(tab), down)
 }
 
-fn swipe_picture(tab: BrowserTab, from: Spot, down: F64) {
+fn swipe_picture(tab: BrowserTab, from: PicturePoint, down: F64) {
   slide_on_picture(tab, from, down)
   tab.finger_up()
 }
@@ -219,13 +220,14 @@ test "wherever a swipe begins and whichever way it goes, if it scrolls then it d
 test "a swipe from anywhere in the picture scrolls, unless there's something there to hold" {
   set_time_limit(120s)
   (tab, is_ringing) = (open_phone(), each(false, true))
-  anywhere = List.filled_by(12, _ => Spot(between(10.0, 950.0), between(10.0, 374.0)))
+  anywhere =
+    List.filled_by(12, _ => PicturePoint { x: between(10.0, 950.0), y: between(10.0, 374.0) })
   for spot in anywhere + [treble_rope, tenor_body, tenor_ball] {
     if is_ringing and status(tab) != "Listen…" { tab.press("r") }
     scroll_to(tab, belfry, 250.0)
     (top, before) = (scrolled(tab), standing(tab))
     swipe_picture(tab, spot, if Random.below(2) == 0 { -60.0 } else { 60.0 })
-    if is_ringing or grip_at(new_game_plan, Point { x: spot.x, y: spot.y }) is none {
+    if is_ringing or grip_at(new_game_plan, spot) is none {
       expect scrolled(tab) != top and standing(tab) == before
     } else {
       expect scrolled(tab) == top
@@ -241,8 +243,8 @@ test "while one finger holds a rope, neither it nor another scrolls, whichever l
     put_finger(tab, spot, finger: finger)
   }
 
-  move_finger(tab, high_wall.moved(down: -220.0), finger: 2)
-  move_finger(tab, treble_rope.moved(down: -28.0), finger: 1)
+  move_finger(tab, moved(high_wall, down: -220.0), finger: 2)
+  move_finger(tab, moved(treble_rope, down: -28.0), finger: 1)
   expect scrolled(tab) == 0.0 and readings(tab) == "30° 40 cm 110° 60 cm 50° 120 cm"
 }
 
@@ -252,7 +254,7 @@ test "a finger that lands while another is scrolling sets nothing" {
   before = standing(tab)
   if each(true, false) {
     put_finger(tab, tenor_rope, finger: 2)
-    move_finger(tab, tenor_rope.moved(down: 60.0), finger: 2)
+    move_finger(tab, moved(tenor_rope, down: 60.0), finger: 2)
   } else {
     tab.finger_down("Treble height", 2.0, 15.0, finger: 2)
   }
@@ -268,7 +270,7 @@ test "turning the wheel while the mouse holds a rope, a bell or a ball doesn't d
   tab.scroll_by(belfry, 0.0, 40.0)
 
   // The pointer is where it was in the window, give or take a tremble.
-  point_at(tab, held.moved(right: 1.0, down: 40.0 / zoom(tab)))
+  point_at(tab, moved(held, right: 1.0, down: 40.0 / zoom(tab)))
   tab.pointer_up()
   expect scrolled(tab) == 40.0 and readings(tab) == new_game_readings
 }

@@ -6,9 +6,10 @@ import ../state/desk
 import ../state/pealing
 import ../state/save
 import ../state/tower
-import ./grips { Grip, Point, grip_at }
+import ./grips { Grip, grip_at }
 import ./hung_bell { HungBell, Metals, Spark }
-import ./layout
+import ./layout { PicturePoint }
+import ./pointer { WindowPoint, is_page_moving }
 import ./scenery { Scenery }
 
 // In milliseconds of the peal.
@@ -16,16 +17,16 @@ const spark_life = 900
 
 // A drag is measured from where the picture's corner was when it began, so that only the pointer's
 // own movement counts, and not the page's scrolling.
-data Drag { grip: Grip, corner: Point }
+data Drag { grip: Grip, corner: WindowPoint }
 
-fn corner_of(event: PointerEvent) -> Point {
-  Point { x: event.client_x - event.x, y: event.client_y - event.y }
+fn corner_of(event: PointerEvent) -> WindowPoint {
+  WindowPoint { x: event.client_x - event.x, y: event.client_y - event.y }
 }
 
-// The event gives pixels in the window, and the picture may be drawn at any size.
-fn point_of(event: PointerEvent, corner: Point) -> Point {
+// Where the pointer is in a picture that has its corner there, and may be drawn at any size.
+fn in_picture(event: PointerEvent, corner: WindowPoint) -> PicturePoint {
   zoom = layout.width / event.width
-  Point { x: (event.client_x - corner.x) * zoom, y: (event.client_y - corner.y) * zoom }
+  PicturePoint { x: (event.client_x - corner.x) * zoom, y: (event.client_y - corner.y) * zoom }
 }
 
 // Another tab may change the saved plan at any time, but a peal keeps the clappers that it began
@@ -55,22 +56,21 @@ pub view Belfry() {
   fn take_hold(event: PointerEvent) {
     if event.button != 0 or pealing.is_ringing { return }
     corner = corner_of(event)
-    grip = grip_at(tower.plan, point_of(event, corner)) else return
+    grip = grip_at(tower.plan, in_picture(event, corner)) else return
     if @drags.any((_, other) => other.grip.bell == grip.bell) { return }
     @drags[event.id] = Drag { grip, corner }
   }
 
-  // This comes just after take_hold, and stops the page from scrolling while anything is held. That
-  // can't be done if the page is already moving, and then the finger holds nothing.
+  // This comes just after take_hold, and stops the page from scrolling while anything is held.
   fn hold_or_scroll(event: TouchEvent) {
-    if not event.cancelable { @drags = Map() }
+    if is_page_moving(event) { @drags = Map() }
     if not @drags.is_empty() { event.prevent_default() }
   }
 
   fn follow(event: PointerEvent) {
-    @is_over_a_grip = grip_at(tower.plan, point_of(event, corner_of(event))) is not none
+    @is_over_a_grip = grip_at(tower.plan, in_picture(event, corner_of(event))) is not none
     if @drags.get(event.id) is some(drag) {
-      tower.adjust(drag.grip.bell, drag.grip.setting_at(point_of(event, drag.corner)))
+      tower.adjust(drag.grip.bell, drag.grip.setting_at(in_picture(event, drag.corner)))
     }
   }
 

@@ -1,8 +1,8 @@
 import test_tabs { css, open_tab, wait }
 import ../page_helpers { drawn_angle, new_game_readings, number_in, open_window, readings, waits }
 import ../picture_helpers {
-  Spot, Spot, Spot, drag, middle_rope, move_finger, point_at, put_finger, sky, take_hold_of,
-  tenor_ball, tenor_body, tenor_rope, treble_rope,
+  drag, middle_rope, move_finger, moved, point_at, put_finger, sky, take_hold_of, tenor_ball,
+  tenor_body, tenor_rope, treble_rope,
 }
 import ../rules/bells { Setting }
 import ../rules/motion { swing }
@@ -77,38 +77,38 @@ test "another tab's sliders don't change a clapper that's swinging" {
 
 test "pulling a rope raises its bell, at any size of window" {
   tab = open_window(each(1280, 500), 800)
-  drag(tab, treble_rope, treble_rope.moved(right: 14.0, down: 28.0))
+  drag(tab, treble_rope, moved(treble_rope, right: 14.0, down: 28.0))
   expect readings(tab) == "110° 40 cm 110° 60 cm 50° 120 cm"
-  drag(tab, middle_rope, middle_rope.moved(down: -290.0))
+  drag(tab, middle_rope, moved(middle_rope, down: -290.0))
   expect readings(tab) == "110° 40 cm 0° 60 cm 50° 120 cm"
 }
 
 test "dragging a bell leaves its wait alone" {
   tab = open_tab("/?bells=70.2.25-110.4-50.12")
-  drag(tab, treble_rope, treble_rope.moved(right: 14.0, down: 28.0))
+  drag(tab, treble_rope, moved(treble_rope, right: 14.0, down: 28.0))
   expect tab.value("Treble height") == "110" and waits(tab) == ["2.5 s", "0 s", "0 s"]
 }
 
 test "a bell can be turned by its body, as far as it will go" {
   tab = open_tab("/")
-  raised_body = tenor_body.moved(down: -78.0)
+  raised_body = moved(tenor_body, down: -78.0)
   drag(tab, tenor_body, raised_body)
   expect readings(tab) == "70° 40 cm 110° 60 cm 130° 120 cm"
-  drag(tab, raised_body, Spot(760.0, 60.0))
+  drag(tab, raised_body, PicturePoint { x: 760.0, y: 60.0 })
   expect readings(tab) == "70° 40 cm 110° 60 cm 170° 120 cm"
 }
 
 test "a clapper is shortened by dragging its ball" {
   tab = open_tab("/")
-  drag(tab, tenor_ball, tenor_ball.moved(right: -21.0, down: -18.0))
+  drag(tab, tenor_ball, moved(tenor_ball, right: -21.0, down: -18.0))
   expect readings(tab) == "70° 40 cm 110° 60 cm 50° 90 cm"
 }
 
 test "dragging the sky, or a bell that's swinging, changes nothing" {
   tab = open_tab("/")
-  drag(tab, sky, Spot(600.0, 300.0))
+  drag(tab, sky, PicturePoint { x: 600.0, y: 300.0 })
   tab.click("Release the bells")
-  drag(tab, treble_rope, treble_rope.moved(down: 60.0))
+  drag(tab, treble_rope, moved(treble_rope, down: 60.0))
   expect readings(tab) == new_game_readings and tab.is_visible("Catch the bells")
 }
 
@@ -116,10 +116,10 @@ test "two fingers pull two ropes, and an interrupted pull stays where it was" {
   tab = open_tab("/")
   put_finger(tab, treble_rope, finger: 1)
   put_finger(tab, tenor_rope, finger: 2)
-  move_finger(tab, treble_rope.moved(down: 14.0), finger: 1)
-  move_finger(tab, tenor_rope.moved(down: 35.0), finger: 2)
+  move_finger(tab, moved(treble_rope, down: 14.0), finger: 1)
+  move_finger(tab, moved(tenor_rope, down: 35.0), finger: 2)
   tab.cancel_touch()
-  point_at(tab, treble_rope.moved(down: 80.0))
+  point_at(tab, moved(treble_rope, down: 80.0))
   expect readings(tab) == "90° 40 cm 110° 60 cm 100° 120 cm"
 }
 
@@ -127,7 +127,7 @@ test "a release takes the rope out of the hand that holds it" {
   tab = open_tab("/")
   take_hold_of(tab, treble_rope)
   tab.press_in("Release the bells", "enter")
-  point_at(tab, treble_rope.moved(down: 60.0))
+  point_at(tab, moved(treble_rope, down: 60.0))
   expect readings(tab) == new_game_readings and tab.is_visible("Catch the bells")
 }
 
@@ -135,7 +135,7 @@ test "a change of request takes the rope out of the hand that holds it" {
   tab = open_tab("/")
   take_hold_of(tab, treble_rope)
   tab.press_in("1. Seven o'clock", "right")
-  point_at(tab, treble_rope.moved(down: 60.0))
+  point_at(tab, moved(treble_rope, down: 60.0))
   expect readings(tab) == "110° 44 cm 0° 65 cm 0° 78 cm"
 }
 
@@ -143,9 +143,9 @@ test "the rope's grip follows the pointer, but can't take a bell below what's as
   tab = open_tab("/")
   tab.click("4. The baby's asleep")
   before = number_in(tab, ".bell-treble .sally", "style", "translate: 0px", "px")
-  drag(tab, treble_rope, treble_rope.moved(down: 28.0))
+  drag(tab, treble_rope, moved(treble_rope, down: 28.0))
   after = number_in(tab, ".bell-treble .sally", "style", "translate: 0px", "px")
   expect (after - before).is_near(28.0, 0.01)
-  drag(tab, treble_rope.moved(down: 28.0), treble_rope.moved(down: -90.0))
+  drag(tab, moved(treble_rope, down: 28.0), moved(treble_rope, down: -90.0))
   expect drawn_angle(tab, "treble") == 90.0
 }

@@ -1,6 +1,9 @@
 // Where things are in the picture of the belfry.
 import ../rules/bells { Bell }
 
+// A place in the picture, which is `width` by `height` at whatever size it's drawn.
+pub data PicturePoint { x: F64, y: F64 }
+
 pub const width = 960.0
 pub const height = 384.0
 pub const axle_y = 170.0

@@ -3,7 +3,7 @@ import ../page_helpers {
   FakeSpeaker, new_game_readings, pleasure_readings, readings, ring_to_the_end, set_bell, status,
   waits,
 }
-import ../picture_helpers { move_finger, put_finger, treble_rope }
+import ../picture_helpers { move_finger, moved, put_finger, treble_rope }
 import ../sound/speaker { Speaker }
 
 with test_tabs, Speaker = FakeSpeaker {}
@@ -81,6 +81,6 @@ test "on a phone, the belfry stays under the finger that changes a link's bells"
   tab.resize(390, 800)
   height = tab.bounding_box(css(".post")).height
   put_finger(tab, treble_rope)
-  move_finger(tab, treble_rope.moved(down: 14.0))
+  move_finger(tab, moved(treble_rope, down: 14.0))
   expect tab.value("Treble height") == "20" and tab.bounding_box(css(".post")).height == height
 }

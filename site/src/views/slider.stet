@@ -1,24 +1,24 @@
 // The browser's slider, made safe to scroll from. By itself it takes a new value as soon as a
 // finger lands on it, before anyone can tell what that finger will do.
 import browser
-import ./grips { Point }
+import ./pointer { WindowPoint, is_page_moving }
 
 // One that has landed may yet tap, slide or scroll.
-type Finger = absent | landed(at: Point) | sliding | scrolling
+type Finger = absent | landed(at: WindowPoint) | sliding | scrolling
 
 // The pixels that a finger may stray while it taps. A browser allows more before it scrolls.
 const tremor = 4.0
 
 // The first real movement decides, as it does for the browser's own scrolling.
-fn Finger.moved_to(self, point: Point) -> Finger {
+fn Finger.moved_to(self, point: WindowPoint) -> Finger {
   :landed(at) = self else return self
   (across, down) = ((point.x - at.x).abs(), (point.y - at.y).abs())
   if max(across, down) <= tremor { self } else if across >= down { :sliding } else { :scrolling }
 }
 
-fn point_of(event: TouchEvent) -> Point? {
+fn in_window(event: TouchEvent) -> WindowPoint? {
   touch = try event.target_touches.first()
-  Point { x: touch.client_x, y: touch.client_y }
+  WindowPoint { x: touch.client_x, y: touch.client_y }
 }
 
 pub view Slider(position: Int, on.set: Int, ...input) {
@@ -35,10 +35,9 @@ pub view Slider(position: Int, on.set: Int, ...input) {
     }
   }
 
-  // A touch that can't be canceled came while the page was moving, and is part of that scroll.
   fn land(event: TouchEvent) {
-    at = point_of(event) else return
-    @finger = if event.cancelable { :landed(at) } else { :scrolling }
+    at = in_window(event) else return
+    @finger = if is_page_moving(event) { :scrolling } else { :landed(at) }
     @touched = none
   }
 
@@ -49,7 +48,9 @@ pub view Slider(position: Int, on.set: Int, ...input) {
 
   fn listen(element: HTMLElement) {
     element.on_touchstart(event => land(event), passive: false)
-    element.on_touchmove(event => if point_of(event) is some(to) { @finger = @finger.moved_to(to) })
+    element.on_touchmove(event => if in_window(event) is some(to) {
+      @finger = @finger.moved_to(to)
+    })
   }
 
   <input
