@@ -1,39 +1,53 @@
 # One Pull per Bell
 
-Raise three heavy bells, let them go, and hear what their clappers make of it. A bell and its
-clapper are two pendulums, so some settings give steady strokes, some give doubled knocks, and some
-swing in silence. Each bell can wait its turn, and twelve villagers each want something different.
-The page makes its own sound, and uses no recordings.
+This is a game in a web page. You raise three heavy bells, let them go, and hear what their clappers
+make of it. A bell and its clapper are two pendulums, so some settings give steady strokes, some give
+doubled knocks, and some swing in silence. Twelve villagers have each written to ask for something
+different, and you look for the settings that will please them. The page makes its own sound, and
+uses no recordings.
 
 It's written in Stet, whose pages are experimental. It has been tried only in Chromium.
 
-    stet run --watch       # serves it at http://127.0.0.1:8080 (needs Node 22.15 or later)
-    stet test              # runs the tests, some of them in Chromium
-    stet test --scripts    # also tries the built page's sound and keys (needs Chromium 140 or later)
-    stet prove             # proves the claims
-    stet release           # writes the site to site/dist
+## Start it, and meet a first request
+
+You need Stet, and Node 22.15 or later. Run this in the project's folder:
+
+    stet run --watch
+
+Then open http://127.0.0.1:8080. A new game opens at "Seven o'clock", which asks for exactly seven
+strokes, and the bells are set like this:
+
+| Bell | Height | Clapper | Wait |
+|-|-|-|-|
+| Treble | 70° | 40 cm | 0 s |
+| Middle | 110° | 60 cm | 0 s |
+| Tenor | 50° | 120 cm | 0 s |
+
+1. Press **Release the bells**, and listen. When they're still, about 15 seconds later, the page says
+   "That was 15 strokes, which is 8 too many."
+2. The timeline shows that the Treble gave 4 strokes, the Middle 4 and the Tenor 7. So slide the
+   Treble's and the Middle's heights down to 0°, and leave the Tenor at 50° and 120 cm.
+3. Release the bells again. This time the page says "Just what was asked for!", and the score is
+   "1 of 12 done".
+
+Press **Next request** to go on, or pick the last tab to ring for pleasure.
 
 ## Playing
 
-1. Read a request, or pick the last tab to ring for pleasure.
-2. Set each bell's height and clapper. Drag the bell, its rope or its clapper's ball, or use the
-   sliders. A third slider makes it wait, and the buttons beside that move it by a tenth of a second.
-3. Press **Release the bells**, or R. The timeline draws each stroke as it sounds, and a larger dot
-   is a louder one. **List the strokes** gives their times and loudness. **Hurry** plays the same
-   strokes three times as fast.
-4. Press **Finish**, or F, to end the peal at once and have its verdict.
+A *peal* is all that follows from one release, and a *stroke* is one blow of a clapper on its bell.
 
-The notebook remembers how many strokes each height and clapper gave. Once it has a bell's, hollow
-pencil marks on the timeline show where that bell's strokes will fall, and move with its wait.
-**List the pencil marks** gives their times. Until then the lane says "Not heard yet", unless the
-bell is at 0°. While the settings differ from the last peal's, its dots are faded, and the sentence
-about it begins "Last peal:".
+- To set a bell, drag it, its rope or its clapper's ball, or use its sliders. The third slider makes
+  it *wait* before it goes, and the buttons beside that move it by a tenth of a second.
+- **Release the bells**, or R, starts a peal, and a second press catches the bells. **Finish**, or F,
+  skips to the verdict. **Hurry**, or H, plays the same strokes three times as fast, and M mutes them.
+- The timeline draws each stroke as it sounds, and a larger dot is a louder one. **List the strokes**
+  gives their times and loudness.
+- The notebook remembers how many strokes each height and clapper gave. Once it has a bell's, hollow
+  *pencil marks* on the timeline show where that bell's strokes will fall. **List the pencil marks**
+  gives their times.
+- **Copy link** shares the bells as they're set.
 
-The notebook is saved in the browser, along with the requests that you've met and how you left the
-bells for each. **Copy link** shares a setting. A link opens in the last tab, and replaces your own
-bells there only if you choose to save it.
-
-## The rules
+## Rules that must always hold
 
 - A note sounds only when a clapper meets its bell, and its loudness, from 1 to 100, is set by the
   speed of the impact.
@@ -50,28 +64,74 @@ bells there only if you choose to save it.
 - Scrolling never changes a setting, and never ends a peal.
 - The release button and Finish never move in the window because a peal started, rang on or ended.
 
-Finish is always shown, stays in one place, and is enabled just while a peal is ringing. It ends the
-peal at once, as if it had rung to its end: the bells return to their heights, the verdict or the
-count appears, a request that's met is earned, and the notebook takes each raised bell's count.
-Strokes that are still to come, even from a bell that's waiting, are drawn, counted and judged, and
-never sound. So a request may be earned unheard.
+## The other rules
 
-A bell may wait from 0 to 6 seconds, in tenths:
+### Bells and strokes
 
-- One press starts the peal, and times count from it. A waiting bell stays at its height, silent,
-  with its clapper tied. A bell at 0° ignores its wait, and never lengthens the peal.
+- A setting always gives the same peal.
+- Each bell stays at its height, silent, with its clapper tied in the middle, until it goes. So
+  raising a bell makes no sound, and neither does waiting.
+- A bell is so much heavier than its clapper that the clapper doesn't disturb it.
+- A clapper swings on after its bell has stopped, and may strike it once more. When it no longer
+  can, it's tied again as it passes the middle.
+- The small bounces of a clapper that's settling are part of its rest. It has to get more than 2°
+  from the rim before it can strike again.
 - Strokes in the same millisecond all sound, and count in the order Treble, Middle, Tenor.
-- Hurry speeds up waits, hiding the tab pauses them, and changing one catches the bells.
+
+### Waits
+
+- A bell may wait from 0 to 6 seconds, in tenths. One press starts the whole peal, and times count
+  from it.
+- A bell at 0° ignores its wait, and never lengthens the peal.
+- Picking a square in the notebook or dragging a bell leaves the wait alone.
+
+### How a peal plays and ends
+
+- Hurry speeds up a peal, and hiding the tab pauses it. Both apply to its waits too.
+- A peal ends, and is judged, once the bells are still and the clappers are tied.
+- Finish is always shown, and is enabled just while a peal is ringing. It ends the peal at once, as
+  if it had rung to its end: the bells return to their heights, the verdict or the count appears, a
+  request that's met is earned, and the notebook takes each raised bell's count. Strokes that are
+  still to come, even from a bell that's waiting, are drawn, counted and judged, and never sound. So
+  a request may be earned unheard.
+- Changing a setting or opening another request catches the bells. Every slider is a setting, even a
+  wait, and even on a bell at 0°.
+- Notes that have begun ring on, however the peal ends.
+- While the settings differ from the last peal's, its dots are faded, and the sentence about it
+  begins "Last peal:".
+- While the device has suspended the sound, as in a phone call, the bells swing on unheard. Those
+  strokes are drawn and judged, and never sound later. Nor do the notes that it cut off.
+
+### Requests
+
+- Where bells have to take turns, strokes less than 0.1 s apart are a clash.
+- The request for silence holds every bell at 90° or higher, or it could be met by doing nothing.
+  A peal that starts lower isn't judged.
+- In "Firing the bells", the volleys are the first three strokes and the last three.
+
+### The notebook
+
 - The notebook takes a bell's count only once that bell has finished, under its height and clapper,
-  whatever its wait. Picking a square or dragging a bell leaves the wait alone.
-- Waits are saved with each request's bells. In a link, a wait other than 0 is its bell's third
-  number, in tenths, as in `?bells=70.2-110.4.15-50.12`. Old saves and links have waits of 0.
+  whatever its wait.
+- Until it has that count, the bell's lane on the timeline says "Not heard yet", unless the bell is
+  at 0°. From then on the lane has pencil marks, which move with the bell's wait.
 
-A key that gives a Latin letter goes by that letter, wherever it is. One that gives a letter of
-another alphabet goes by its place on a US keyboard. Vowel and tone signs, as in Thai and Hindi, count
-as letters.
+### Saves and links
 
-On a touch screen:
+- The browser saves the notebook, the requests that you've met, and how you left the bells for each,
+  waits included.
+- A link opens in the last tab, and replaces your own bells there only if you choose to save it.
+- A link gives each bell's height, its clapper's notch from 1 to 13, and any wait in tenths, as in
+  `?bells=70.2-110.4.15-50.12`. A wait of 0 is left out, though a link that spells it out is accepted.
+- In a save or a link that has no waits, they're all 0.
+
+### Keys
+
+- A key that gives a Latin letter goes by that letter, wherever it is.
+- A key that gives a letter of another alphabet goes by its place on a US keyboard. Vowel and tone
+  signs, as in Thai and Hindi, count as letters.
+
+### Touch screens
 
 - A tap sets a slider as the finger lifts, and a sideways drag sets it as the finger moves.
 - A slanting swipe from a slider goes by the way that it sets off, however it turns afterward. If
@@ -80,34 +140,14 @@ On a touch screen:
   swipe on the picture scrolls. Nothing can be held while a peal rings.
 - A finger that lands while the page is still moving belongs to that scroll, and sets nothing.
 
-Where the brief and the ticket were silent, these were decided:
+### Holding the buttons still
 
-- A setting always gives the same peal.
-- Each clapper is tied in the middle until its bell goes, so raising a bell makes no sound. The bell
-  is so much heavier that its clapper doesn't disturb it.
-- A clapper swings on after its bell has stopped, and may strike it once more. When it no longer
-  can, it's tied again as it passes the middle.
-- The small bounces of a clapper that's settling are part of its rest. It has to get more than 2°
-  from the rim before it can strike again.
-- A peal is judged only once the bells are still and the clappers are tied, or Finish has skipped to
-  then. Catching them, changing a setting or opening another request ends it unjudged. Hiding the
-  tab pauses it.
-- Notes that have begun ring on after Finish, as they do after a catch.
-- A letter keeps its size when its request is met, since on a phone it would otherwise move Finish.
+- A letter keeps its size when its request is met, since on a phone it's above the buttons.
 - If the page gets shorter while the buttons are in view, it leaves spare room at its foot, until
   the player scrolls back up.
 - Where the letter is above the buttons, they hold still even when opening another ends the peal. A
   shorter letter then has a gap below it until the next is opened, and for a longer one the page
   scrolls. With no peal ringing, a new letter moves them.
-- Where bells have to take turns, strokes less than 0.1 s apart are a clash.
-- The request for silence holds every bell at 90° or higher, or it could be met by doing nothing.
-  A peal that starts lower isn't judged.
-- While the device has suspended the sound, as in a phone call, the bells swing on unheard. Those
-  strokes are drawn and judged, and never sound later. Nor do the notes that it cut off.
-- Every slider is a setting, even on a bell at 0°. So moving any of them catches the bells, and
-  fades the last peal until it's moved back.
-- A link that spells out a wait of 0 is accepted.
-- In "Firing the bells", the volleys are the first three strokes and the last three.
 
 ## Limits
 
@@ -174,47 +214,72 @@ The compiler also **checks** that:
 - A request's bells are set only by the code for changing a setting and the code for saving a link's
   bells. That those run only when the player asks is only tested.
 
-These are **only tested**:
+The rest is **only tested**:
 
-- The sound that leaves the page. `site/test/sound.mjs` records the built page in Chromium, and
-  finds the blows in the samples. In the peals that it rings, they're just the timeline's strokes,
+- `site/test/sound.mjs` tests the sound that leaves the page. It records the built page in Chromium,
+  and finds the blows in the samples. In the peals that it rings, they're just the timeline's strokes,
   each on its own bell, under 70 ms late and in rhythm to 2 ms. It also tries pitch, loudness,
   clipping, silence, waits, two strokes in one millisecond, muting, catching, finishing and a phone
   call. It renders offline at about 60 frames a second, and the call is simulated, so it doesn't hear
   a real device. Below about 30 frames a second, the rhythm is less exact. Nothing judges the timbre.
-- That each letter's terms are what's judged. `letters.tests` reads the numbers and bells out of the
-  letter, and tries strokes on both sides of each limit. Any other change of wording fails it too.
-- The physics, including the speed of each impact. All 702 settings of a bell are run, to check
-  that each swing dies away with no stroke still to come, that no hard blow is taken for resting,
-  and that each stroke's loudness fits how fast its ball was moving.
-- That every request can be met, and that none is met by the bells that it opens with.
-- That the page rings the bells as its sliders show them, keeps time by the clock, pauses while it's
-  hidden, and judges a peal against the request that it was rung for.
-- That Finish does nothing unless a peal is ringing, can't undo a catch, and leaves a link's bells
-  and Hurry alone.
-- That the release button and Finish hold still. `steady.tests` scrolls to random places in six
-  windows, with each list open and closed, and ends peals in five ways.
-- That scrolling changes nothing, and that the picture scrolls. `scrolling.tests` makes random swipes
-  on an emulated touch screen. It can't leave the page gliding, and no real phone has been tried.
-- The keys, which `site/test/keys.mjs` presses in other layouts.
-- Which fault a miss reports, which stroke was out of turn, the number or limit that it says was
-  wanted, and its figures for knocks and for the time between strokes.
-- The picture, the timeline and the drawing of its marks, the notebook, dragging, saving and links.
+- `letters.tests` checks that each letter's terms are what's judged. It reads the numbers and bells
+  out of the letter, and tries strokes on both sides of each limit. Any other change of wording fails
+  it too.
+- Tests check the physics, including the speed of each impact. They run all 702 settings of a bell,
+  to see that each swing dies away with no stroke still to come, that no hard blow is taken for
+  resting, and that each stroke's loudness fits how fast its ball was moving.
+- Tests show that every request can be met, and that none is met by the bells that it opens with.
+- Tests check which fault a miss reports, which stroke was out of turn, the number or limit that it
+  says was wanted, and its figures for knocks and for the gaps between strokes.
+- Page tests check that the page rings the bells as its sliders show them, keeps time by the clock,
+  pauses while it's hidden, and judges a peal against the request that it was rung for.
+- `finish.tests` checks that Finish does nothing unless a peal is ringing, can't undo a catch, and
+  leaves a link's bells and Hurry alone.
+- `views/steady.tests` checks that the release button and Finish hold still. It scrolls to random
+  places in six windows, with each list open and closed, and ends peals in five ways.
+- `scrolling.tests` checks that scrolling changes nothing, and that the picture scrolls. It makes
+  random swipes on an emulated touch screen. It can't leave the page gliding, and no real phone has
+  been tried.
+- `site/test/keys.mjs` presses the keys in other layouts.
+- `site/test/mishaps.mjs` plays with no Web Audio, with a clipboard that refuses, and through a stall.
+- Page tests also cover the picture, the timeline and the drawing of its marks, the notebook,
+  dragging, saving and links.
 
 ## The code
 
-The page is in site/src. The scripts that listen to it and press its keys are in site/test, and are
-JavaScript because they have to stand in for part of the browser, and for a keyboard.
+    stet test              # runs the tests, some of them in Chromium
+    stet test --scripts    # also tries the built page (needs Chromium 140 or later)
+    stet prove             # proves the claims
+    stet release           # writes the site to site/dist
 
-| | |
+The page is in site/src.
+
+| Where | What it has |
 |-|-|
-| `rules/` | The physics, strokes, marks, requests and progress, with their claims. It has no vars or views |
+| `app.stet` | The page as a whole, its keys, and the claims about which code may do what |
+| `rules/` | The physics, strokes, marks, requests and progress, with their claims and no vars or views |
 | `sound/` | The bells' partials, the port that plays them, and the playback that calls it |
-| `tower.stet` | The page's state, and the loop that plays a peal |
-| `pencil.stet` | The pencil marks for the bells as they're set |
-| `keyboard.stet` | Reading a key in any layout |
+| `state/save.stet` | What the browser keeps between visits |
+| `state/desk.stet` | The request whose letter is open |
+| `state/tower.stet` | How the bells are set, and letting them go |
+| `state/link_bells.stet` | A link's bells, until they're saved or given back |
+| `state/pealing.stet` | The peal that's ringing or was last rung, and the loop that plays it |
+| `state/switches.stet` | Mute and Hurry |
+| `state/notebook_page.stet` | Which bell the notebook shows |
+| `state/pencil.stet` | The pencil marks for the bells as they're set |
 | `views/` | What's drawn, with a style sheet beside each view |
+| `views/steady.stet` | Holding the buttons still, which it does by watching the state |
+| `keyboard.stet` | Reading a key in any layout |
 | `letters.stet`, `words.stet` | What the villagers and the verdicts say |
+
+A module's tests are beside it, in a .tests file of the same name. Finish and scrolling each span
+several modules, so their tests are in `finish.tests` and `scrolling.tests`. What the tests share is
+in `page_helpers.tests`, `picture_helpers.tests` and `rules/helpers.tests`. The scripts in site/test
+are JavaScript, because they have to stand in for parts of the browser and for a keyboard.
+
+Some code looks like a copy so that it can check the original, and has to stay apart from it. That
+goes for `is_met` and the judge, for the claims that spell out their own numbers, and for
+`left_alone` in `rules/motion.tests`.
 
 The page uses Stet's look, icons, tabs, dialog, toasts, tooltips and shortcuts. It leaves out
 extra/data_table, because the notebook is a chart of two settings with no rows to sort or filter, and
