@@ -1,4 +1,4 @@
-import ./bells { Bell, Plan, Setting }
+import ./bells { Plan, Setting }
 import ./helpers { down, longest_peal }
 
 type FrameGap = Int where 0 <= it <= 3000
