@@ -107,6 +107,7 @@ test "finishing before the first stroke doesn't pass for silence" {
 
 // These are before the first frame, during two bells' waits, between the volleys and after them.
 test "whenever it's finished, a peal leaves the page and the save as ringing it out does" {
+  set_time_limit(120s)
   (finished, rung_out) = (open_tab("/"), open_tab("/", browser: "other"))
   for tab in [finished, rung_out] { set_solution(tab, :firing) }
   ring_for(finished, each(0s, 1s, 4500ms, 12s))

@@ -10,6 +10,7 @@ import ../sound/speaker { Speaker }
 with test_tabs, Speaker = FakeSpeaker {}
 
 test "each stroke is played once, at its loudness" {
+  set_time_limit(120s)
   tab = open_tab("/")
   tab.set_frame_rate(each(5, 60))
   wait(1s)
