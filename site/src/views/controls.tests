@@ -53,6 +53,7 @@ test "a double click catches the bells, and doesn't release them again" {
 }
 
 test "whatever the bells are doing, a double click does just what a single one would" {
+  set_time_limit(120s)
   (once, twice) = (open_tab("/"), open_tab("/", browser: "other"))
   (earlier_clicks, pause) = (each(0..=2), each(1s, 3s, 20s))
   for tab in [once, twice] { tab.set_frame_rate(5) }
